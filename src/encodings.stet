@@ -1,0 +1,95 @@
+// Turns stripped text into letters, so that encodings which the editor has declared equivalent
+// can't be told apart afterwards.
+import ./verse { is_mark }
+
+// A character and the marks on it, in its plain encoding.
+pub type Letter = List<Char>
+
+// The plain encoding of each character that the editor has declared to have one. Replacing single
+// characters, and not sequences, is what makes an equivalence hold whatever stands beside it.
+pub type Encodings { pub readonly declared: Map<Char, List<Char>> }
+  claim every _, plain in @declared {
+    every char in plain { not @declared.has(char) }
+  }
+
+pub type Conflict = declared_twice(Char) | also_plain(Char)
+
+pub fn Encodings.new() -> Encodings { Encodings { declared: Map() } }
+
+pub fn Encodings.declare(edit self, char: Char, plain: [Char]) {
+  require not plain.is_empty()
+
+  claim if succeeds { @declared.get(char) == plain }
+  claim every earlier, its_plain in old @declared { @declared.get(earlier) == its_plain }
+
+  if @declared.has(char) { fail Conflict.declared_twice(char) }
+  if plain.has(char) { fail Conflict.also_plain(char) }
+  for _, other in @declared {
+    if other.has(char) { fail Conflict.also_plain(char) }
+  }
+
+  if plain.first_where(part => @declared.has(part)) is some(part) { fail Conflict.also_plain(part) }
+  @declared[char] = plain
+}
+
+fn Encodings.plain(self, char: Char) -> List<Char> { @declared.get(char) else [char] }
+
+pub fn Encodings.letters(self, text: [Char]) -> List<Letter> {
+  split_letters(text.flat_map(char => @plain(char)))
+}
+
+// A mark belongs to the letter before it. So alif with madd is never counted as a bare alif.
+fn split_letters(text: [Char]) -> List<Letter> {
+  claim result.flat_map(letter => letter) == text
+
+  var letters = List<Letter>()
+  for at, char in text {
+    invariant letters.flat_map(letter => letter) == text[..at]
+
+    if is_mark(char) and not letters.is_empty() {
+      letters[letters.size - 1].push(char)
+    } else {
+      letters.push([char])
+    }
+  }
+
+  letters
+}
+
+// Returns the characters that the text has for each of its letters. A ligature is given for the
+// first of its letters, and the others get none.
+pub fn Encodings.as_written(self, text: [Char]) -> List<List<Char>> {
+  var written = List<List<Char>>()
+  for char in text {
+    for at, part in @plain(char) {
+      if not is_mark(part) or written.is_empty() { written.push([]) }
+      if at == 0 { written[written.size - 1].push(char) }
+    }
+  }
+
+  written
+}
+
+// Counting is given nothing of a text but its letters, so equal letters have equal values.
+pub proof fn equivalents_are_the_same_letters(
+  encodings: Encodings,
+  before: [Char],
+  char: Char,
+  after: [Char],
+) {
+  require encodings.declared.has(char)
+  require before.size + encodings.declared[char].size + 1 + after.size <= 1 << 48
+
+  claim encodings.letters(before + [char] + after)
+    == encodings.letters(before + encodings.declared[char] + after)
+
+  plain_is_unchanged(encodings, encodings.declared[char])
+}
+
+proof fn plain_is_unchanged(encodings: Encodings, text: [Char]) {
+  require every char in text { not encodings.declared.has(char) }
+
+  claim text.flat_map(char => encodings.plain(char)) == text
+
+  if text.size > 0 { plain_is_unchanged(encodings, text[..text.size - 1]) }
+}
