@@ -1,0 +1,128 @@
+// Totals a chronogram's letters under a convention, and finds the conventions that yield its year.
+import ./encodings { Letter }
+
+pub type Values = Map<Letter, u32>
+
+// How much of a hint counts. With first_letter, a hint that's a number still counts in full.
+pub type HintReading = whole | first_letter | ignored
+
+// `values` is the editor's table, with this convention's values for the variant letters.
+pub data Convention { name: Text, values: Values, hints: HintReading = :whole }
+
+pub table Sign | factor: Int {
+  add          | 1
+  subtract     | -1
+}
+
+pub type Amount = number(u32) | letters(List<Letter>)
+pub data Hint { sign: Sign, amount: Amount }
+
+// All of a chronogram that counting may see.
+pub data Puzzle { phrase: List<Letter>, hints: List<Hint>, year: u32 }
+
+// Returns how many of a hint's letters count, from its start.
+pub fn HintReading.letters_counted(self, size: Size) -> Size {
+  match self {
+    :whole => size
+    :first_letter => min(size, 1)
+    :ignored => 0
+  }
+}
+
+// Returns the letters of the phrase and then those of the hints, whether or not they count.
+pub fn Puzzle.all_letters(self) -> List<Letter> {
+  @phrase + @hints.flat_map(hint => if hint.amount is :letters(letters) { letters } else { [] })
+}
+
+pub fn Convention.unknown_letters(self, puzzle: Puzzle) -> List<Letter> {
+  claim result.is_empty() == knows_every_letter(@values, puzzle)
+  claim every letter in puzzle.all_letters() { result.has(letter) == not @values.has(letter) }
+
+  puzzle.all_letters().filter(letter => not @values.has(letter))
+}
+
+// Returns none if a letter is unknown, even in a part of a hint that doesn't count.
+pub fn Convention.total(self, puzzle: Puzzle) -> Int? {
+  claim (result is not none) == knows_every_letter(@values, puzzle)
+  claim if result is some(total) { total == exact_total(self, puzzle) }
+
+  if not @unknown_letters(puzzle).is_empty() { return none }
+  sum_known(@values, puzzle.phrase) + adjustment(@values, @hints, puzzle.hints)
+}
+
+// Adds up the letters that have a value. Only `Convention.total` can decide a match.
+pub fn sum_known(values: Values, letters: [Letter]) -> Int {
+  claim result == exact_sum(values, letters)
+
+  letters.sum(letter => Int(values.get(letter) else 0))
+}
+
+pub fn adjustment(values: Values, reading: HintReading, hints: [Hint]) -> Int {
+  claim result == hints.sum(hint => exact_adjustment(values, reading, hint))
+
+  var total = 0
+  for at, hint in hints {
+    invariant total == hints[..at].sum(done => exact_adjustment(values, reading, done))
+
+    if reading is :ignored { continue }
+    amount = match hint.amount {
+      :number(number) => Int(number)
+      :letters(letters) => sum_known(values, letters[..reading.letters_counted(letters.size)])
+    }
+
+    total += hint.sign.factor * amount
+  }
+
+  total
+}
+
+// Returns every convention that yields the year, in the order that they were declared.
+pub fn matching(conventions: [Convention], puzzle: Puzzle) -> List<Convention> {
+  claim identical(result, conventions.filter(convention => yields_year(convention, puzzle)))
+  claim every convention in result {
+    every letter in puzzle.phrase { convention.values.has(letter) }
+  }
+
+  var matches = List<Convention>()
+  for at, convention in conventions {
+    invariant identical(matches, conventions[..at].filter(done => yields_year(done, puzzle)))
+
+    if convention.total(puzzle) == Int(puzzle.year) { matches.push(convention) }
+  }
+
+  matches
+}
+
+// ## What the claims mean
+
+spec fn yields_year(convention: Convention, puzzle: Puzzle) -> Bool {
+  knows_every_letter(convention.values, puzzle) and exact_total(convention, puzzle) == puzzle.year
+}
+
+spec fn knows_every_letter(values: Values, puzzle: Puzzle) -> Bool {
+  (every letter in puzzle.phrase { values.has(letter) }) and every hint in puzzle.hints {
+    if hint.amount is :letters(letters) {
+      every letter in letters { values.has(letter) }
+    }
+  }
+}
+
+spec fn exact_total(convention: Convention, puzzle: Puzzle) -> Int {
+  exact_sum(convention.values, puzzle.phrase)
+    + puzzle.hints.sum(hint => exact_adjustment(convention.values, convention.hints, hint))
+}
+
+spec fn exact_sum(values: Values, letters: [Letter]) -> Int {
+  letters.sum(letter => Int(values.get(letter) else 0))
+}
+
+spec fn exact_adjustment(values: Values, reading: HintReading, hint: Hint) -> Int {
+  amount = match (reading, hint.amount) {
+    (:ignored, _) => 0
+    (_, :number(number)) => Int(number)
+    (:whole, :letters(letters)) => exact_sum(values, letters)
+    (:first_letter, :letters(letters)) => exact_sum(values, letters.first_items(1))
+  }
+
+  if hint.sign is :add { amount } else { -amount }
+}
