@@ -1,0 +1,144 @@
+// Reads the editor's conventions file. README.md describes its lines.
+import unicode
+import ./counting { HintReading, Values }
+import ./encodings { Encodings, Letter }
+import ./notation { Mistake, code_points, read_chars, read_number, text_of }
+import ./verse { Verse }
+
+// A convention as it's declared, which is by how it differs from the table.
+pub data Declared { name: Text, variants: Values, hints: HintReading? = none }
+
+pub data Declarations { encodings: Encodings, ignored: Set<Letter>, conventions: List<Declared> }
+
+pub fn Declarations.read(text: Str) -> Declarations {
+  var declarations = Declarations { encodings: Encodings.new(), ignored: Set(), conventions: [] }
+  for index, line in text.trim_prefix("\u{feff}").lines() {
+    declarations.add_line(unicode.words(line.cut('#').0), index + 1)
+  }
+
+  if declarations.conventions.is_empty() {
+    fail Mistake { line: 1, message: "the file declares no convention" }
+  }
+
+  declarations
+}
+
+fn Declarations.add_line(edit self, words: [Str], line: Int) {
+  match words {
+    [] => {}
+    ["same", plain, _, ..] => for word in words[2..] { @add_encoding(word, plain, line) }
+    ["ignore", _, ..] => for word in words[1..] { @add_ignored(word, line) }
+    ["convention", name] => @add_convention(name, line)
+    ["value", value, _, ..] => for word in words[2..] { @add_variant(word, value, line) }
+    ["hints", reading] => @set_hints(reading, line)
+    else => fail Mistake {
+      line,
+      message: "expected \"same PLAIN CHARACTER...\", \"ignore CHARACTER...\", "
+        + "\"convention NAME\", \"value NUMBER LETTER...\" or \"hints READING\"",
+    }
+  }
+}
+
+fn Declarations.add_encoding(edit self, word: Str, plain_word: Str, line: Int) {
+  // A later declaration would change which letters the earlier lines name.
+  if not (@ignored.is_empty() and @conventions.is_empty()) {
+    fail Mistake { line, message: "the \"same\" lines have to come first" }
+  }
+
+  chars = read_chars(word, line)
+  plain = read_chars(plain_word, line)
+  check_survives_stripping(chars, line)
+  check_survives_stripping(plain, line)
+  [char] = chars else fail Mistake {
+    line,
+    message: "{code_points(chars)} is several characters, so it has to be the first on its line",
+  }
+
+  @encodings.declare(char, plain) catch conflict {
+    message = match conflict {
+      :declared_twice(twice) => "{code_points([twice])} is already declared"
+      :also_plain(both) => "{code_points([both])} can't both have a plain encoding and be in one"
+    }
+
+    fail Mistake { line, message }
+  }
+}
+
+fn Declarations.add_ignored(edit self, word: Str, line: Int) {
+  if not @conventions.is_empty() {
+    fail Mistake { line, message: "the \"ignore\" lines have to come before the conventions" }
+  }
+
+  letter = @one_letter(read_chars(word, line), line)
+  if letter.size > 1 {
+    fail Mistake { line, message: "{code_points(letter)} has a mark, so it can't be ignored" }
+  }
+
+  _ = @ignored.add(letter)
+}
+
+fn Declarations.add_convention(edit self, name: Str, line: Int) {
+  if @conventions.any(convention => convention.name == name) {
+    fail Mistake { line, message: "there's already a convention named {name}" }
+  }
+
+  @conventions.push(Declared { name, variants: Map() })
+}
+
+fn Declarations.add_variant(edit self, word: Str, value: Str, line: Int) {
+  letter = @countable_letter(read_chars(word, line), line)
+  edit convention = @conventions.last() else fail outside_convention(line)
+  set_value(edit convention.variants, letter, read_number(value, line), line)
+}
+
+fn Declarations.set_hints(edit self, word: Str, line: Int) {
+  edit convention = @conventions.last() else fail outside_convention(line)
+  if convention.hints is not none {
+    fail Mistake { line, message: "{convention.name} already says how to read hints" }
+  }
+
+  convention.hints = HintReading.from_name(word)
+    else fail Mistake { line, message: "hints can be whole, first_letter or ignored" }
+}
+
+fn outside_convention(line: Int) -> Mistake {
+  Mistake { line, message: "this has to come after a \"convention\" line" }
+}
+
+// Returns the letter that these characters encode, if it's one that may be given a value.
+pub fn Declarations.countable_letter(self, chars: [Char], line: Int) -> Letter {
+  letter = @one_letter(chars, line)
+  if @ignored.has(letter) {
+    fail Mistake { line, message: "{code_points(chars)} is ignored, so it can't have a value" }
+  }
+
+  letter
+}
+
+fn Declarations.one_letter(self, chars: [Char], line: Int) -> Letter {
+  check_survives_stripping(chars, line)
+  [letter] = @encodings.letters(chars)
+    else fail Mistake { line, message: "\"{text_of(chars)}\" isn't one letter" }
+  letter
+}
+
+// A line about a vowel mark would silently never apply.
+fn check_survives_stripping(chars: [Char], line: Int) {
+  if Verse.read(text_of(chars)).stripped != chars {
+    fail Mistake { line, message: "{code_points(chars)} has a vowel mark, and those are stripped" }
+  }
+}
+
+pub fn set_value(edit values: Values, letter: Letter, value: u32, line: Int) {
+  claim if succeeds { values.get(letter) == value }
+  claim every earlier, its_value in old values { values.get(earlier) == its_value }
+
+  if values.get(letter) is some(earlier) and earlier != value {
+    fail Mistake {
+      line,
+      message: "{code_points(letter)}, in this encoding or another, is already worth {earlier}",
+    }
+  }
+
+  values[letter] = value
+}

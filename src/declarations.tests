@@ -1,0 +1,69 @@
+test "every kind of line is read" {
+  lines = [
+    "\u{feff}same U+0627+0653 آ  # madd",
+    "ignore U+0020 ،",
+    "",
+    "convention plain",
+    "convention long",
+    "  value ۲ آ ء",
+    "  hints first_letter",
+  ]
+  declarations = Declarations.read(lines.join("\r\n"))
+  expect declarations.encodings.letters(['آ']) == [['ا', '\u{653}']]
+  expect declarations.ignored.keys() == [[' '], ['،']]
+
+  [plain, long] = declarations.conventions else panic("two were declared")
+  expect plain == Declared { name: "plain", variants: Map() }
+  expect long.variants.keys() == [['ا', '\u{653}'], ['ء']] and long.variants.values() == [2, 2]
+  expect long.hints == :first_letter
+}
+
+// Takes the file's lines with semicolons between them.
+fn refusal(lines: Str) -> Text {
+  _ = Declarations.read(lines.replace(";", "\n")) catch Mistake(mistake) {
+    return "{mistake.line}: {mistake.message}"
+  }
+
+  "accepted"
+}
+
+test "equivalent encodings can't be given different values" {
+  expect refusal("same k q;convention a;value 20 k;value 20 q") == "accepted"
+  expect refusal("same k q;convention a;value 20 k;value 30 q")
+    == "4: U+006B, in this encoding or another, is already worth 20"
+}
+
+test "a line that stripping would defeat is refused" {
+  message = "U+0670 has a vowel mark, and those are stripped"
+  expect refusal(each("same ا U+0670", "same U+0670 ا", "ignore U+0670")) == "1: {message}"
+  expect refusal("convention a;value 1 U+0670") == "2: {message}"
+}
+
+test "lines in the wrong order are refused" {
+  expect refusal(each("ignore x;same k q", "convention a;same k q"))
+    == `2: the "same" lines have to come first`
+  expect refusal("convention a;ignore x")
+    == `2: the "ignore" lines have to come before the conventions`
+  expect refusal(each("value 1 k", "hints whole"))
+    == `1: this has to come after a "convention" line`
+}
+
+test "lines that contradict each other are refused" {
+  expect refusal("same k q;same c q") == "2: U+0071 is already declared"
+  expect refusal("same k q;same q c") == "2: U+0071 can't both have a plain encoding and be in one"
+  expect refusal("convention a;convention a") == "2: there's already a convention named a"
+  expect refusal("convention a;hints whole;hints ignored") == "3: a already says how to read hints"
+  expect refusal("same k q;ignore k;convention a;value 1 q")
+    == "4: U+0071 is ignored, so it can't have a value"
+}
+
+test "malformed lines are refused" {
+  expect refusal("") == "1: the file declares no convention"
+  expect refusal(each("same k", "ignore", "convention a b", "value 1", "what"))
+    .starts_with("1: expected")
+  expect refusal("same k la")
+    == "1: U+006C+0061 is several characters, so it has to be the first on its line"
+  expect refusal("ignore U+0627+0653") == "1: U+0627+0653 has a mark, so it can't be ignored"
+  expect refusal("convention a;value 1 la") == `2: "la" isn't one letter`
+  expect refusal("convention a;hints half") == "2: hints can be whole, first_letter or ignored"
+}

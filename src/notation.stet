@@ -1,0 +1,62 @@
+// How characters and numbers are written in the editor's files and in messages.
+import unicode
+
+// Something wrong with one of the editor's files.
+pub data Mistake { line: Int, message: Text }
+
+// Reads a word as itself, or as code points if it has the form U+0627+0653.
+pub fn read_chars(word: Str, line: Int) -> List<Char> {
+  codes = word.strip_prefix("U+") else return word.char_list()
+  var chars = List<Char>()
+  for code in codes.split('+') {
+    chars.push(char_with_code(code) else fail Mistake { line, message: "{word} isn't a character" })
+  }
+
+  chars
+}
+
+fn char_with_code(hex: Str) -> Char? { Char.of(try u32.of(try hex.parse_digits(16))) }
+
+pub fn code_points(chars: [Char]) -> Text {
+  "U+" + chars.map(char => Int(char).hex(4).upper_ascii()).join("+")
+}
+
+pub fn text_of(chars: [Char]) -> Text {
+  var text = ""
+  for char in chars { text.push_char(char) }
+  text
+}
+
+pub fn is_number(word: Str) -> Bool {
+  not word.is_empty() and word.char_list().all(unicode.is_digit)
+}
+
+// The digits may be those of any script.
+pub fn read_number(word: Str, line: Int) -> u32 {
+  if not is_number(word) {
+    fail Mistake { line, message: "\"{word}\" isn't a whole number" }
+  }
+
+  var number: u32 = 0
+  for char in word.chars {
+    digit = unicode.digit_value(char) else panic("a number has only digits")
+    number = u32.of(Int(number) * 10 + digit)
+      else fail Mistake { line, message: "{word} is too large" }
+  }
+
+  number
+}
+
+// Spells out any character that a terminal would act on, and leaves the rest as it is.
+pub fn printable(text: Str) -> Text {
+  var shown = ""
+  for char in text.chars {
+    if char.is_unsafe_to_print() {
+      shown.add("<{code_points([char])}>")
+    } else {
+      shown.push_char(char)
+    }
+  }
+
+  shown
+}
