@@ -1,0 +1,33 @@
+import ./notation { Mistake }
+import ./sample
+
+test "a convention changes only the letters that it names" {
+  rules = sample.read_rules()
+  expect rules.conventions.map(convention => convention.values[['ا', '\u{653}']]) == [1, 2, 1, 1, 1]
+  expect rules.conventions.all(convention => convention.values[['غ']] == 1000)
+  expect rules.table_values[['ا', '\u{653}']] == 1
+}
+
+test "ignored characters aren't letters" {
+  text: List<Char> = ['\u{643}', ' ', '\u{640}', 'x']
+  expect sample.read_rules().letters(text) == [['ک'], ['x']]
+  expect sample.read_rules().as_written(text) == [['\u{643}'], ['x']]
+}
+
+test "a hamza on an ignored kashida isn't ignored with it" {
+  expect sample.read_rules().letters(['\u{640}', '\u{654}']) == [['\u{640}', '\u{654}']]
+}
+
+test "a table may list equivalent encodings only with the same value" {
+  declarations = Declarations.read("same k q\nconvention a")
+  expect Rules.read("letter,value\nk,20\nq, 20\n", declarations).table_values.size == 1
+  expect Rules.read("letter,value\nk,20\nq,30\n", declarations) fails Mistake { line: 3, .. }
+}
+
+test "a row has to have one countable letter and a number" {
+  row = each(",1", "ab,1", "a,", "a,-1", "\u{670},1", " ,1")
+  expect Rules.read("letter,value\n{row}\n", Declarations.read(sample.conventions)) fails Mistake {
+    line: 2,
+    ..,
+  }
+}
