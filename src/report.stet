@@ -1,0 +1,52 @@
+// Words what was found for one chronogram.
+import ./chronograms { Chronogram, RecordedHint }
+import ./counting { Convention, Puzzle }
+import ./encodings { Letter }
+import ./notation { code_points, printable, text_of }
+import ./rules { Rules }
+
+pub fn describe(chronogram: Chronogram, rules: Rules, matches: [Convention]) -> Text {
+  var lines = heading(chronogram)
+  lines.append(unknown_letters(rules.conventions, chronogram.puzzle(rules)))
+  for convention in matches { lines.push("  match: {convention.name}") }
+  if matches.is_empty() { lines.push("  no convention yields {chronogram.year}") }
+  lines.map(line => printable(line) + "\n").join("")
+}
+
+fn heading(chronogram: Chronogram) -> List<Text> {
+  var lines: List<Text> = [
+    "Line {chronogram.line}: {chronogram.title}",
+    "  phrase: {chronogram.phrase.written}",
+  ]
+
+  for hint in chronogram.hints { lines.push("  {hint.sign.name}: {hint_text(hint)}") }
+  lines.push("  year: {chronogram.year}")
+  lines
+}
+
+fn hint_text(hint: RecordedHint) -> Text {
+  match hint.clue {
+    :number(number) => "{number}"
+    :words(verse) => verse.written
+  }
+}
+
+// Returns a line for each letter that some convention has no value for.
+fn unknown_letters(conventions: [Convention], puzzle: Puzzle) -> List<Text> {
+  var ruled_out = Map<Letter, Set<Text>>()
+  for convention in conventions {
+    for letter in convention.unknown_letters(puzzle) {
+      _ = ruled_out.get_or_insert(letter, Set()).add(convention.name)
+    }
+  }
+
+  ruled_out.map((letter, names) => {
+    which = if names.size == conventions.size {
+      "every convention"
+    } else {
+      names.keys().join(", ")
+    }
+
+    "  unknown letter: {code_points(letter)} {text_of(letter)} rules out {which}"
+  })
+}
