@@ -2,12 +2,14 @@
 //
 // Lists the conventions under which each chronogram's letters add up to its recorded year.
 import cli
+import glue
 import io
 import system
 import ./chronograms { Chronogram }
-import ./counting
 import ./declarations { Declarations }
+import ./findings { Finding }
 import ./notation { Mistake, printable }
+import ./old_site { OldTable }
 import ./report
 import ./rules { Rules }
 import ./verse { AlteredText }
@@ -25,13 +27,17 @@ Options is cli.Cli {
 
 type Failure { message: Text }
 
-fn read_file<T: Owned>(file: cli.File, parse: fn(Str) -> T fails Mistake | AlteredText) -> T {
+fn read_file<T: Owned>(
+  file: cli.File,
+  parse: fn(Str) -> T fails Mistake | AlteredText | glue.LibraryError,
+) -> T {
   text = io.read_text(file.path()) catch e { fail Failure { message: "{e.unquoted()}" } }
 
   parse(text) catch e {
     message = match e {
       Mistake(mistake) => "{file.text()}:{mistake.line}: {mistake.message}"
       AlteredText(_) => "{file.text()}: the old module did more than strip vowel marks"
+      glue.LibraryError(error) => "{file.text()}: the old module can't read it: {error.message}"
     }
 
     fail Failure { message }
@@ -39,13 +45,12 @@ fn read_file<T: Owned>(file: cli.File, parse: fn(Str) -> T fails Mistake | Alter
 }
 
 // Returns true if every chronogram has a match.
-fn print_reports(rules: Rules, records: [Chronogram]) -> Bool {
+fn print_reports(rules: Rules, old_table: OldTable, records: [Chronogram]) -> Bool {
   var matched = 0
   for chronogram in records {
-    puzzle = chronogram.puzzle(rules)
-    matches = counting.matching(rules.conventions, puzzle)
-    if not matches.is_empty() { matched += 1 }
-    Console.print(report.describe(chronogram, rules, matches))
+    finding = Finding.of(chronogram, rules, old_table)
+    if not finding.matches.is_empty() { matched += 1 }
+    Console.print(report.describe(chronogram, rules, finding))
   }
 
   Console.print("{matched} of {records.size.with_noun("chronogram", "chronograms")} matched.")
@@ -54,9 +59,10 @@ fn print_reports(rules: Rules, records: [Chronogram]) -> Bool {
 
 fn run(options: Options) -> Bool {
   declarations = read_file(options.conventions, text => Declarations.read(text))
-  rules = read_file(options.letters, text => Rules.read(text, declarations))
+  (rules, old_table) =
+    read_file(options.letters, text => (Rules.read(text, declarations), OldTable.parse(text)))
   records = read_file(options.chronograms, text => chronograms.read(text))
-  print_reports(rules, records)
+  print_reports(rules, old_table, records)
 }
 
 fn main() -> u8 {

@@ -34,6 +34,19 @@ test "every matching convention is shown" with scenarios {
   })
 }
 
+test "a match says why the old site missed it" with scenarios {
+  with_sample(() => {
+    expect labeled(run_on("A,باغ و بہار,1217,,"), "match")[0] == "usual (old site 1217)"
+    expect labeled(run_on("A,خا\u{643} مصل\u{649},791,,"), "match")[0]
+      == "usual (old site 761, encoding accident +30)"
+    expect labeled(run_on("A,رستخیز,1273,,جا"), "match")[0] == "usual (old site 1277, hints -4)"
+    expect labeled(run_on("A,آب,4,,"), "match")
+      == ["long-madd (old site 3, spelling convention +1)"]
+    expect labeled(run_on("A,رحم\u{629},650,2,"), "match")
+      == ["full-te (old site 248, encoding accident +5, spelling convention +395, hints +2)"]
+  })
+}
+
 test "one chronogram with no match makes the exit code 1" with scenarios {
   with_sample(() => {
     outcome = run_on("A,باغ,1004,,\nB,باغ,1003,,")

@@ -1,15 +1,20 @@
 // Words what was found for one chronogram.
 import ./chronograms { Chronogram, RecordedHint }
+import ./comparison { Explanation }
 import ./counting { Convention, Puzzle }
 import ./encodings { Letter }
+import ./findings { Finding }
 import ./notation { code_points, printable, text_of }
 import ./rules { Rules }
 
-pub fn describe(chronogram: Chronogram, rules: Rules, matches: [Convention]) -> Text {
+pub fn describe(chronogram: Chronogram, rules: Rules, finding: Finding) -> Text {
   var lines = heading(chronogram)
-  lines.append(unknown_letters(rules.conventions, chronogram.puzzle(rules)))
-  for convention in matches { lines.push("  match: {convention.name}") }
-  if matches.is_empty() { lines.push("  no convention yields {chronogram.year}") }
+  lines.append(unknown_letters(rules.conventions, finding.puzzle))
+  for found in finding.matches {
+    lines.push("  match: {found.name} ({causes(found.explanation)})")
+  }
+
+  if finding.matches.is_empty() { lines.push("  no convention yields {chronogram.year}") }
   lines.map(line => printable(line) + "\n").join("")
 }
 
@@ -49,4 +54,16 @@ fn unknown_letters(conventions: [Convention], puzzle: Puzzle) -> List<Text> {
 
     "  unknown letter: {code_points(letter)} {text_of(letter)} rules out {which}"
   })
+}
+
+fn causes(explanation: Explanation) -> Text {
+  var parts: List<Text> = ["old site {explanation.old_sum}"]
+  if explanation.encoding is some(amount) { parts.push("encoding accident {signed(amount)}") }
+  if explanation.spelling is some(amount) { parts.push("spelling convention {signed(amount)}") }
+  if explanation.hints is some(amount) { parts.push("hints {signed(amount)}") }
+  parts.join(", ")
+}
+
+fn signed(amount: Int) -> Text {
+  if amount > 0 { "+{amount}" } else { "{amount}" }
 }
