@@ -6,9 +6,11 @@ import ./encodings { Letter }
 import ./findings { Finding }
 import ./notation { code_points, printable, text_of }
 import ./rules { Rules }
+import ./worksheet
 
 pub fn describe(chronogram: Chronogram, rules: Rules, finding: Finding) -> Text {
   var lines = heading(chronogram)
+  for line in worksheet.lines(chronogram, rules, finding) { lines.push("    {line}") }
   lines.append(unknown_letters(rules.conventions, finding.puzzle))
   for found in finding.matches {
     lines.push("  match: {found.name} ({causes(found.explanation)})")

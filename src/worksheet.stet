@@ -1,0 +1,135 @@
+// Lays out a chronogram's sums letter by letter, with a column for each way of counting.
+//
+// The letters come last in their rows, so that right-to-left text can't reorder the numbers.
+import unicode
+import ./chronograms { Chronogram, RecordedHint }
+import ./comparison { is_encoding_accident, is_variant }
+import ./counting { Convention, Sign }
+import ./encodings { Letter }
+import ./findings { Finding }
+import ./notation { code_points, printable, text_of }
+import ./rules { Rules }
+
+const unknown = "?"
+const not_counted = "."
+
+type Row {
+  label: Text,
+  old_site: Text = "",
+  cells: List<Text>,
+  note: Text = "",
+  written: Text = "",
+}
+
+pub fn lines(chronogram: Chronogram, rules: Rules, finding: Finding) -> List<Text> {
+  columns = [Convention { name: "table", values: rules.table_values }] + rules.conventions
+  var rows = [Row { label: "", old_site: "old site", cells: columns.map(column => column.name) }]
+    + phrase_rows(chronogram, rules, columns, finding)
+  for hint in chronogram.hints { rows.append(hint_rows(hint, rules, columns)) }
+  rows.append(total_rows(columns, finding))
+
+  alignments = [unicode.Align.left] + List.filled(columns.size + 1, unicode.Align.right)
+  cells = rows.map(row => [row.label, row.old_site] + row.cells + [row.note, row.written])
+  unicode.format_table(cells, alignments).lines().map(line => copy line)
+}
+
+fn phrase_rows(
+  chronogram: Chronogram,
+  rules: Rules,
+  columns: [Convention],
+  finding: Finding,
+) -> List<Row> {
+  written = rules.as_written(chronogram.phrase.stripped)
+  var rows = List<Row>()
+  for at, letter in finding.puzzle.phrase {
+    old_value = finding.old_values[at]
+    rows.push(Row {
+      label: if at == 0 { "phrase" } else { "" },
+      old_site: "{old_value}",
+      cells: columns.map(column => value_cell(column, letter, :add)),
+      note: note(rules, letter, is_encoding_accident(rules.table_values, letter, old_value)),
+      written: identify(written[at], letter),
+    })
+  }
+
+  rows
+}
+
+// The old site knew nothing of hints, so its column is blank.
+fn hint_rows(hint: RecordedHint, rules: Rules, columns: [Convention]) -> List<Row> {
+  match hint.clue {
+    :number(number) => [
+      Row {
+        label: hint.sign.name,
+        cells: columns.map(column => if column.hints is :ignored {
+          not_counted
+        } else {
+          "{hint.sign.factor * number}"
+        }),
+      },
+    ]
+    :words(verse) => word_rows(hint.sign, verse.stripped, rules, columns)
+  }
+}
+
+fn word_rows(sign: Sign, words: [Char], rules: Rules, columns: [Convention]) -> List<Row> {
+  letters = rules.letters(words)
+  written = rules.as_written(words)
+  var rows = List<Row>()
+  for at, letter in letters {
+    cells = columns.map(column => {
+      is_skipped = at >= column.hints.letters_counted(letters.size) and column.values.has(letter)
+      if is_skipped { not_counted } else { value_cell(column, letter, sign) }
+    })
+
+    rows.push(Row {
+      label: if at == 0 { sign.name } else { "" },
+      cells,
+      note: note(rules, letter, false),
+      written: identify(written[at], letter),
+    })
+  }
+
+  rows
+}
+
+fn total_rows(columns: [Convention], finding: Finding) -> List<Row> {
+  old_sum = finding.old_values.sum()
+  year = Int(finding.puzzle.year)
+  totals = columns.map(column => column.total(finding.puzzle))
+  [
+    Row { label: "total", old_site: "{old_sum}", cells: totals.map(total => less(total, 0)) },
+    Row {
+      label: "off by",
+      old_site: "{old_sum - year}",
+      cells: totals.map(total => less(total, year)),
+    },
+  ]
+}
+
+fn less(total: Int?, amount: Int) -> Text {
+  if total is some(known) { "{known - amount}" } else { unknown }
+}
+
+fn value_cell(column: Convention, letter: Letter, sign: Sign) -> Text {
+  if column.values.get(letter) is some(value) { "{sign.factor * value}" } else { unknown }
+}
+
+// Says why a row's numbers differ.
+fn note(rules: Rules, letter: Letter, is_accident: Bool) -> Text {
+  if not rules.conventions.any(convention => convention.values.has(letter)) { return "unknown" }
+
+  var reasons = List<Text>()
+  if is_accident { reasons.push("encoding") }
+  if rules.conventions.any(convention => is_variant(rules.table_values, convention, letter)) {
+    reasons.push("spelling")
+  }
+
+  reasons.join(", ")
+}
+
+// Encodings of one letter look alike, so the code points are given too.
+fn identify(written: [Char], letter: Letter) -> Text {
+  if written.is_empty() { return "(in the ligature) {printable(text_of(letter))}" }
+  "{code_points(written)} {printable(text_of(written))}"
+}
