@@ -102,3 +102,110 @@ test "a stripper that changes letters stops the command" with scenarios {
       == refused("conventions: the old module did more than strip vowel marks")
   })
 }
+
+// ## A model of the sample conventions, which shares nothing with the code
+
+// A piece of a phrase. `old_site` is what the old site made of it, and `by_table` what it's worth.
+table Piece      | text: Str         | old_site: Int | by_table: Int {
+  be             | "ب"               | 2             | 2
+  be_with_vowel  | "ب\u{651}\u{650}" | 2             | 2
+  urdu_kaf       | "\u{6a9}"         | 20            | 20
+  arabic_kaf     | "\u{643}"         | 0             | 20
+  madd           | "\u{622}"         | 1             | 1
+  madd_apart     | "ا\u{64e}\u{653}" | 1             | 1
+  ye_hamza       | "\u{626}"         | 10            | 10
+  ye_hamza_apart | "\u{64a}\u{654}"  | 0             | 10
+  he_high_hamza  | "\u{647}\u{674}"  | 0             | 5
+  urdu_te        | "\u{6c3}"         | 5             | 5
+  arabic_te      | "\u{629}"         | 0             | 5
+  hamza          | "ء"               | 0             | 0
+  lam_alif       | "\u{fefb}"        | 0             | 31
+  gap            | " \u{200c}"       | 0             | 0
+  unknown        | "ښ"               | 0             | 0
+}
+
+table Way    | label: Str {
+  usual      | "usual"
+  long_madd  | "long-madd"
+  full_te    | "full-te"
+  hamza_alif | "hamza-alif"
+  hint_head  | "hint-head"
+}
+
+table spelled(way: Way, piece: Piece) -> Int {
+  :long_madd  | :madd or :madd_apart   => 1
+  :full_te    | :urdu_te or :arabic_te => 395
+  :hamza_alif | :hamza                 => 1
+  _           | _                      => 0
+}
+
+fn model_hint(way: Way, hint: [Piece]) -> Int {
+  if way != :hint_head { return hint.sum(piece => piece.by_table) }
+  first = hint.first_where(piece => piece != :gap) else return 0
+  if first is :lam_alif { 30 } else { first.by_table }
+}
+
+fn model_total(way: Way, phrase: [Piece], hint: [Piece], sign: Int) -> Int {
+  phrase.sum(piece => piece.by_table + spelled(way, piece))
+    + sign * (model_hint(way, hint) + hint.sum(piece => spelled(way, piece)))
+}
+
+fn model_line(way: Way, phrase: [Piece], hint: [Piece], sign: Int) -> Text {
+  var line = "{way.label} (old site {phrase.sum(piece => piece.old_site)}"
+  encoding = phrase.sum(piece => piece.by_table - piece.old_site)
+  if encoding != 0 { line.add(", encoding accident {with_sign(encoding)}") }
+  in_phrase = phrase.sum(piece => spelled(way, piece))
+  in_hint = hint.sum(piece => spelled(way, piece))
+  if in_phrase + in_hint > 0 {
+    line.add(", spelling convention {with_sign(in_phrase + sign * in_hint)}")
+  }
+
+  if not hint.is_empty() {
+    line.add(", hints {with_sign(sign * model_hint(way, hint))}")
+  }
+
+  line + ")"
+}
+
+fn with_sign(number: Int) -> Text {
+  if number > 0 { "+{number}" } else { "{number}" }
+}
+
+test "the command agrees with the model" (
+  first: Piece,
+  rest: List<Piece>,
+  hint: List<Piece>,
+  is_added: Bool,
+  poets_way: Way,
+) with scenarios {
+  phrase = [first] + rest
+  sign = if is_added { 1 } else { -1 }
+  year = model_total(poets_way, phrase, hint, sign).abs()
+  hint_text = hint.map(piece => piece.text).join("")
+  hint_cells = if is_added { "{hint_text}," } else { ",{hint_text}" }
+  has_unknown = phrase.has(:unknown) or hint.has(:unknown)
+  expected = Way.all
+    .filter(way => not has_unknown and model_total(way, phrase, hint, sign) == year)
+    .map(way => model_line(way, phrase, hint, sign))
+
+  with_sample(() => {
+    outcome = run_on("A,{phrase.map(piece => piece.text).join("")},{year},{hint_cells}")
+    expect labeled(outcome, "match") == expected
+    expect labeled(outcome, "unknown letter").is_empty() == not has_unknown
+    expect outcome.exit_code == if expected.is_empty() { 1 } else { 0 }
+  })
+}
+
+test "any text in the editor's files is counted or refused" (
+  phrase: Text,
+  declaration: Text,
+  row: Text,
+) with scenarios {
+  with_sample(() => {
+    expect run_on("A,\"ب{phrase.replace("\"", "\"\"")}\",2,,").exit_code is 0 | 1
+    write_file("letters", sample.letters + row)
+    expect run_command(arguments).exit_code is 0 | 1 | 2
+    write_file("conventions", "same {declaration}\n{sample.conventions}")
+    expect run_command(arguments).exit_code is 0 | 1 | 2
+  })
+}
