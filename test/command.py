@@ -1,0 +1,68 @@
+#!/usr/bin/env python3
+"""Runs the built program, $PROGRAM, with the real Python module behind it."""
+import os
+import random
+import re
+import subprocess
+import sys
+import unicodedata
+import unittest
+from pathlib import Path
+
+PROJECT = Path(__file__).resolve().parent.parent
+SAMPLE = PROJECT / "sample"
+sys.dont_write_bytecode = True
+sys.path.insert(0, str(PROJECT / "legacy"))
+import abjad
+
+TABLE = abjad.parse_table((SAMPLE / "letters.csv").read_text(encoding="utf-8"))
+
+
+def run(records):
+    options = ["--table", SAMPLE / "letters.csv", "--conventions", SAMPLE / "conventions.txt"]
+    return subprocess.run([os.environ["PROGRAM"], *options, records], capture_output=True, encoding="utf-8")
+
+
+def run_on(phrases, year=1):
+    rows = "".join(f"A,{phrase},{year},,\n" for phrase in phrases)
+    Path("records.csv").write_text("title,phrase,year,add,subtract\n" + rows, encoding="utf-8")
+    return run("records.csv")
+
+
+def totals(outcome):
+    """Returns the cells of each row of totals. The old site's is first."""
+    return [row.split() for row in re.findall(r"^    total (.*)$", outcome.stdout, re.MULTILINE)]
+
+
+class Command(unittest.TestCase):
+    def test_sample(self):
+        outcome = run(SAMPLE / "chronograms.csv")
+        self.assertEqual((outcome.returncode, outcome.stderr), (1, ""))
+        self.assertIn("  match: usual (old site 761, encoding accident +30)\n", outcome.stdout)
+        self.assertIn("  match: long-madd (old site 1084, spelling convention +1)\n", outcome.stdout)
+        self.assertTrue(outcome.stdout.endswith("\n4 of 6 chronograms matched.\n"))
+
+    def test_a_file_that_is_not_utf8(self):
+        Path("old.csv").write_bytes("title,phrase,year,add,subtract\nA,باغ,1003,,\n".encode("cp1256"))
+        outcome = run("old.csv")
+        self.assertEqual((outcome.returncode, outcome.stdout), (2, ""))
+        self.assertIn("UTF-8", outcome.stderr)
+
+    def test_an_archive_has_the_old_sums_and_counts_the_same_in_any_normal_form(self):
+        rng = random.Random(1)
+        # A hamza on anything but its usual seats is an unknown letter, so this makes some of those.
+        alphabet = [*TABLE, *"  \u0643\u064a\u0629\ufefb\u064e\u0651\u0654"]
+        phrases = ["ب" + "".join(rng.choices(alphabet, k=30)) for _ in range(3000)]
+        counted = totals(run_on(phrases))
+        self.assertEqual([int(row[0]) for row in counted], [abjad.total(phrase, TABLE) for phrase in phrases])
+        for form in ["NFC", "NFKD"]:
+            recoded = totals(run_on(unicodedata.normalize(form, phrase) for phrase in phrases))
+            self.assertEqual([row[1:] for row in recoded], [row[1:] for row in counted])
+
+    def test_a_very_long_phrase(self):
+        outcome = run_on(["با\u064eغ " * 30_000], year=1003 * 30_000)
+        self.assertEqual(outcome.returncode, 0)
+        self.assertEqual(totals(outcome), [["30090000"] * 7])
+
+
+unittest.main()
