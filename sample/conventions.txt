@@ -22,6 +22,7 @@ same U+0627+0644+0644+06C1 U+FDF2
 ignore U+0020 U+00A0 U+000A U+000D         # spaces and line breaks
 ignore U+0640 U+200C U+200D U+200E U+200F  # kashida, joiners and direction marks
 ignore U+060C U+061B U+061F U+06D4 ! " '   # punctuation
+ignore U+0610 U+0611 U+0612 U+0613 U+0614  # honorifics, and the sign over a pen name
 
 # Conventions. Each starts from the table, and reads hints whole unless it says otherwise.
 convention usual

@@ -3,12 +3,12 @@ import unicode
 import ./counting { HintReading, Values }
 import ./encodings { Encodings, Letter }
 import ./notation { Mistake, code_points, read_chars, read_number, text_of }
-import ./verse { Verse }
+import ./verse { Verse, is_mark }
 
 // A convention as it's declared, which is by how it differs from the table.
 pub data Declared { name: Text, variants: Values, hints: HintReading? = none }
 
-pub data Declarations { encodings: Encodings, ignored: Set<Letter>, conventions: List<Declared> }
+pub data Declarations { encodings: Encodings, ignored: Set<Char>, conventions: List<Declared> }
 
 pub fn Declarations.read(text: Str) -> Declarations {
   var declarations = Declarations { encodings: Encodings.new(), ignored: Set(), conventions: [] }
@@ -74,7 +74,14 @@ fn Declarations.add_ignored(edit self, word: Str, line: Int) {
     fail Mistake { line, message: "{code_points(letter)} has a mark, so it can't be ignored" }
   }
 
-  _ = @ignored.add(letter)
+  _ = @ignored.add(letter[0])
+}
+
+// Returns the letter without its ignored marks, or none if nothing of it counts. An ignored
+// character that bears any other mark is kept, so that the mark is reported and not lost.
+pub fn without_ignored(letter: Letter, ignored: Set<Char>) -> Letter? {
+  kept = letter.filter(char => not (is_mark(char) and ignored.has(char)))
+  if kept.all(char => ignored.has(char)) { none } else { kept }
 }
 
 fn Declarations.add_convention(edit self, name: Str, line: Int) {
@@ -108,8 +115,11 @@ fn outside_convention(line: Int) -> Mistake {
 // Returns the letter that these characters encode, if it's one that may be given a value.
 pub fn Declarations.countable_letter(self, chars: [Char], line: Int) -> Letter {
   letter = @one_letter(chars, line)
-  if @ignored.has(letter) {
-    fail Mistake { line, message: "{code_points(chars)} is ignored, so it can't have a value" }
+  if without_ignored(letter, @ignored) != letter {
+    fail Mistake {
+      line,
+      message: "{code_points(chars)} is ignored, in whole or in part, so it can't have a value",
+    }
   }
 
   letter

@@ -10,7 +10,7 @@ test "every kind of line is read" {
   ]
   declarations = Declarations.read(lines.join("\r\n"))
   expect declarations.encodings.letters(['آ']) == [['ا', '\u{653}']]
-  expect declarations.ignored.keys() == [[' '], ['،']]
+  expect declarations.ignored.keys() == [' ', '،']
 
   [plain, long] = declarations.conventions else panic("two were declared")
   expect plain == Declared { name: "plain", variants: Map() }
@@ -54,7 +54,9 @@ test "lines that contradict each other are refused" {
   expect refusal("convention a;convention a") == "2: there's already a convention named a"
   expect refusal("convention a;hints whole;hints ignored") == "3: a already says how to read hints"
   expect refusal("same k q;ignore k;convention a;value 1 q")
-    == "4: U+0071 is ignored, so it can't have a value"
+    == "4: U+0071 is ignored, in whole or in part, so it can't have a value"
+  expect refusal("ignore U+0614;convention a;value 1 U+0628+0614")
+    == "3: U+0628+0614 is ignored, in whole or in part, so it can't have a value"
 }
 
 test "malformed lines are refused" {

@@ -1,14 +1,14 @@
 // All that the editor has declared: the table of letters, joined with the conventions file.
 import unicode
 import ./counting { Convention, Values }
-import ./declarations { Declarations, Declared, set_value }
+import ./declarations { Declarations, Declared, set_value, without_ignored }
 import ./encodings { Encodings, Letter }
 import ./notation { read_number }
 import ./sheet
 
 pub data Rules {
   encodings: Encodings,
-  ignored: Set<Letter>,
+  ignored: Set<Char>,
   table_values: Values,
   conventions: List<Convention>,
 }
@@ -42,7 +42,7 @@ fn over_table(declared: Declared, table_values: Values) -> Convention {
 
 // Returns the letters of a stripped text that are to be counted.
 pub fn Rules.letters(self, text: [Char]) -> List<Letter> {
-  @encodings.letters(text).filter(letter => not @ignored.has(letter))
+  @encodings.letters(text).filter_map(letter => without_ignored(letter, @ignored))
 }
 
 // Returns the characters that the text has for each of those letters.
@@ -50,7 +50,7 @@ pub fn Rules.as_written(self, text: [Char]) -> List<List<Char>> {
   written = @encodings.as_written(text)
   var counted = List<List<Char>>()
   for at, letter in @encodings.letters(text) {
-    if not @ignored.has(letter) { counted.push(written[at]) }
+    if without_ignored(letter, @ignored) is not none { counted.push(written[at]) }
   }
 
   counted

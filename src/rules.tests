@@ -14,6 +14,13 @@ test "ignored characters aren't letters" {
   expect sample.read_rules().as_written(text) == [['\u{643}'], ['x']]
 }
 
+test "an ignored mark leaves its letter to be counted" {
+  pen_name: Char = '\u{614}'
+  text: List<Char> = [pen_name, 'ب', pen_name, ' ', pen_name, 'ا', pen_name, '\u{653}']
+  expect sample.read_rules().letters(text) == [['ب'], ['ا', '\u{653}']]
+  expect sample.read_rules().as_written(text) == [['ب', pen_name], ['ا', pen_name, '\u{653}']]
+}
+
 test "a hamza on an ignored kashida isn't ignored with it" {
   expect sample.read_rules().letters(['\u{640}', '\u{654}']) == [['\u{640}', '\u{654}']]
 }
