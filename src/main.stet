@@ -53,7 +53,9 @@ fn print_reports(rules: Rules, old_table: OldTable, records: [Chronogram]) -> Bo
     Console.print(report.describe(chronogram, rules, finding))
   }
 
-  Console.print("{matched} of {records.size.with_noun("chronogram", "chronograms")} matched.")
+  Console.print(
+    "{matched.with_commas()} of {records.size.with_noun("chronogram", "chronograms")} matched."
+  )
   matched == records.size
 }
 

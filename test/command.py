@@ -59,6 +59,10 @@ class Command(unittest.TestCase):
             recoded = totals(run_on(unicodedata.normalize(form, phrase) for phrase in phrases))
             self.assertEqual([row[1:] for row in recoded], [row[1:] for row in counted])
 
+    def test_large_counts_in_the_summary(self):
+        outcome = run_on(["ا"] * 1000)
+        self.assertTrue(outcome.stdout.endswith("\n1,000 of 1,000 chronograms matched.\n"))
+
     def test_a_very_long_phrase(self):
         outcome = run_on(["با\u064eغ " * 30_000], year=1003 * 30_000)
         self.assertEqual(outcome.returncode, 0)
