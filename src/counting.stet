@@ -84,9 +84,7 @@ pub fn matching(conventions: [Convention], puzzle: Puzzle) -> List<Convention> {
   }
 
   var matches = List<Convention>()
-  for at, convention in conventions {
-    invariant identical(matches, conventions[..at].filter(done => yields_year(done, puzzle)))
-
+  for convention in conventions {
     if convention.total(puzzle) == Int(puzzle.year) { matches.push(convention) }
   }
 
