@@ -15,3 +15,24 @@
 4. Every convention that yields the recorded year is shown, and no other is shown as a match.
 5. An encoding accident is never blamed on the poet's spelling, and the causes that are given
    account for the whole gap between the old site's sum and the year.
+
+## Other rules
+- No encodings are equivalent, and nothing but vowel marks is skipped, unless the editor says so.
+  Even a space is an unknown letter until it's ignored.
+- The vowel marks are the old module's. They include tashdid and khara zabar, so a doubled letter
+  counts once, and no convention can count either. A declaration that has one is refused.
+- Any other mark is part of the letter before it, unless it's ignored. If that whole letter has no
+  value it's unknown, and isn't counted as the bare letter.
+- An unknown letter in a hint prevents a match even if the convention wouldn't count that letter.
+- An equivalence is between one character and a plain encoding. A character can be declared once,
+  and can't also be part of a plain encoding.
+- The table, or one convention, is refused if it gives two values to a letter in any of its encodings,
+  or gives one to an ignored character or to several letters at once, such as a declared ligature.
+- A letter that only a convention values is worth 0 by the table when a match is explained, so its
+  whole value is put down to spelling.
+- A cause is given even if its effects cancel out, as in "spelling convention 0".
+- Years are compared as they're recorded, with no conversion between calendars and no near misses.
+- A year, a value or a hint's number can be from 0 to 4,294,967,295. A blank phrase is refused.
+- A CSV file needs all of its columns, and any others are skipped.
+- Characters that a terminal would act on, such as line breaks and direction marks, are shown as
+  `<U+200F>`. Otherwise a phrase is printed exactly as it was recorded.
