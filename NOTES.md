@@ -19,8 +19,9 @@
 ## Other rules
 - No encodings are equivalent, and nothing but vowel marks is skipped, unless the editor says so.
   Even a space is an unknown letter until it's ignored.
-- The vowel marks are the old module's. They include tashdid and khara zabar, so a doubled letter
-  counts once, and no convention can count either. A declaration that has one is refused.
+- The vowel marks are the old module's: U+064B to U+0652, U+0656 to U+0658 and U+0670. The command
+  stops if it strips more or fewer. They include tashdid and khara zabar, so a doubled letter counts
+  once, and no convention can count either. A declaration that has one is refused.
 - Any other mark is part of the letter before it, unless it's ignored. If that whole letter has no
   value it's unknown, and isn't counted as the bare letter.
 - An unknown letter in a hint prevents a match even if the convention wouldn't count that letter.

@@ -4,7 +4,7 @@ import unicode
 import ./old_site { OldSite }
 
 pub type Verse { pub readonly written: Text, pub readonly stripped: List<Char> }
-  claim lost_only_vowel_marks(@written.char_list(), @stripped)
+  claim @stripped == without_vowel_marks(@written.char_list())
 
 pub data AlteredText {}
 
@@ -12,37 +12,21 @@ pub fn Verse.read(written: Str) -> Verse {
   claim if succeeds { result.written == written }
 
   stripped = OldSite.strip_marks(written).char_list()
-  if not lost_only_vowel_marks(written.char_list(), stripped) { fail AlteredText {} }
+  if stripped != written.char_list().filter(char => not is_vowel_mark(char)) { fail AlteredText {} }
   Verse { written, stripped }
 }
 
 // Returns true for a character that's written on the one before it.
 pub fn is_mark(char: Char) -> Bool { unicode.category(char) is :nonspacing_mark }
 
-// Madd and hamza are marks too, but they make one letter into another.
-fn may_be_stripped(char: Char) -> Bool { is_mark(char) and char is not '\u{653}'..='\u{655}' }
+// The old module has to strip all of these, and nothing else.
+pub fn is_vowel_mark(char: Char) -> Bool {
+  // Madd and the hamzas are marks too, but they make one letter into another.
+  claim if char is '\u{653}' | '\u{654}' | '\u{655}' | '\u{65f}' { not result }
 
-// Which marks are vowels is up to the old module, as long as it treats each the same throughout.
-fn lost_only_vowel_marks(written: [Char], stripped: [Char]) -> Bool {
-  claim if result {
-    stripped.filter(char => not may_be_stripped(char))
-      == written.filter(char => not may_be_stripped(char))
-  }
-
-  claim if result {
-    every char in stripped { written.has(char) }
-  }
-
-  kept = Set.of(stripped)
-  proof filter_keeps_letters(written, char => kept.has(char) or not may_be_stripped(char))
-  stripped == written.filter(char => kept.has(char) or not may_be_stripped(char))
+  char is '\u{64b}'..='\u{652}' | '\u{656}'..='\u{658}' | '\u{670}'
 }
 
-proof fn filter_keeps_letters(text: [Char], keep: fn(Char) -> Bool) {
-  require every char in text { keep(char) or may_be_stripped(char) }
-
-  claim text.filter(keep).filter(char => not may_be_stripped(char))
-    == text.filter(char => not may_be_stripped(char))
-
-  if text.size > 0 { filter_keeps_letters(text[..text.size - 1], keep) }
+pub spec fn without_vowel_marks(text: [Char]) -> [Char] {
+  text.filter(char => not is_vowel_mark(char))
 }

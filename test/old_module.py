@@ -20,6 +20,11 @@ class OldModule(unittest.TestCase):
     def test_vowel_marks_are_stripped(self):
         self.assertEqual(abjad.strip_marks("م\u064fح\u064eم\u0651\u064eد"), "محمد")
 
+    def test_just_twelve_characters_are_stripped(self):
+        changed = [code for code in range(sys.maxunicode + 1) if abjad.strip_marks(chr(code)) != chr(code)]
+        self.assertEqual(changed, [*range(0x64B, 0x653), 0x656, 0x657, 0x658, 0x670])
+        self.assertEqual(abjad.strip_marks("".join(map(chr, changed))), "")
+
     def test_madd_and_hamza_stay(self):
         self.assertEqual(abjad.strip_marks("ا\u0653و\u0654"), "ا\u0653و\u0654")
 
