@@ -57,6 +57,12 @@ fn read_hints(sign: Sign, cell: Str, line: Int) -> List<RecordedHint> {
 }
 
 pub fn Chronogram.puzzle(self, rules: Rules) -> Puzzle {
+  claim rules.are_letters_of(result.phrase, @phrase) and result.year == @year
+  claim result.hints.size == @hints.size
+  claim every at, hint in @hints {
+    result.hints[at].sign == hint.sign and is_amount_of(result.hints[at].amount, hint.clue, rules)
+  }
+
   Puzzle {
     phrase: rules.letters(@phrase.stripped),
     hints: @hints.map(hint => Hint { sign: hint.sign, amount: hint.clue.amount(rules) }),
@@ -65,8 +71,20 @@ pub fn Chronogram.puzzle(self, rules: Rules) -> Puzzle {
 }
 
 fn Clue.amount(self, rules: Rules) -> Amount {
+  claim is_amount_of(result, self, rules)
+
   match self {
     :number(number) => :number(number)
     :words(verse) => :letters(rules.letters(verse.stripped))
+  }
+}
+
+// ## What the claims mean
+
+spec fn is_amount_of(amount: Amount, clue: Clue, rules: Rules) -> Bool {
+  match (clue, amount) {
+    (:number(recorded), :number(counted)) => counted == recorded
+    (:words(verse), :letters(letters)) => rules.are_letters_of(letters, verse)
+    else => false
   }
 }

@@ -35,15 +35,19 @@ pub fn Encodings.declare(edit self, char: Char, plain: [Char]) {
 fn Encodings.plain(self, char: Char) -> List<Char> { @declared.get(char) else [char] }
 
 pub fn Encodings.letters(self, text: [Char]) -> List<Letter> {
+  claim result == letters_in(@plain_text(text))
+
   split_letters(text.flat_map(char => @plain(char)))
 }
 
 // A mark belongs to the letter before it. So alif with madd is never counted as a bare alif.
 fn split_letters(text: [Char]) -> List<Letter> {
+  claim result == letters_in(text)
   claim result.flat_map(letter => letter) == text
 
   var letters = List<Letter>()
   for at, char in text {
+    invariant letters == letters_in(text[..at])
     invariant letters.flat_map(letter => letter) == text[..at]
 
     if is_mark(char) and not letters.is_empty() {
@@ -68,6 +72,26 @@ pub fn Encodings.as_written(self, text: [Char]) -> List<List<Char>> {
   }
 
   written
+}
+
+// ## What the claims mean
+
+// The text, with each declared character replaced by its plain encoding.
+pub spec fn Encodings.plain_text(self, text: [Char]) -> [Char] {
+  text.flat_map(char => if @declared.has(char) { @declared[char] } else { [char] })
+}
+
+// The text, cut before each character that isn't a mark.
+pub spec fn letters_in(text: [Char]) -> [[Char]] {
+  claim result.flat_map(letter => letter) == text
+
+  char = text.last() else return []
+  earlier = letters_in(text[..text.size - 1])
+  if is_mark(char) and earlier.last() is some(letter) {
+    earlier[..earlier.size - 1] + [letter + [char]]
+  } else {
+    earlier + [[char]]
+  }
 }
 
 // Counting is given nothing of a text but its letters, so equal letters have equal values.

@@ -2,9 +2,10 @@
 import unicode
 import ./counting { Convention, Values }
 import ./declarations { Declarations, Declared, set_value, without_ignored }
-import ./encodings { Encodings, Letter }
+import ./encodings { Encodings, Letter, letters_in }
 import ./notation { read_number }
 import ./sheet
+import ./verse { Verse, is_mark, without_vowel_marks }
 
 pub data Rules {
   encodings: Encodings,
@@ -42,7 +43,19 @@ fn over_table(declared: Declared, table_values: Values) -> Convention {
 
 // Returns the letters of a stripped text that are to be counted.
 pub fn Rules.letters(self, text: [Char]) -> List<Letter> {
-  @encodings.letters(text).filter_map(letter => without_ignored(letter, @ignored))
+  claim result == @counted(letters_in(@encodings.plain_text(text)))
+
+  // No character is lost, added or moved, apart from those that the editor ignores.
+  claim @unignored(result.flat_map(letter => letter)) == @unignored(@encodings.plain_text(text))
+
+  proof only_ignored_are_left_out(self, letters_in(@encodings.plain_text(text)))
+  @drop_ignored(@encodings.letters(text))
+}
+
+fn Rules.drop_ignored(self, letters: [Letter]) -> List<Letter> {
+  claim result == @counted(letters)
+
+  letters.filter_map(letter => without_ignored(letter, @ignored))
 }
 
 // Returns the characters that the text has for each of those letters.
@@ -54,4 +67,56 @@ pub fn Rules.as_written(self, text: [Char]) -> List<List<Char>> {
   }
 
   counted
+}
+
+// ## What the claims mean
+
+// What the poet wrote, without its vowel marks and in its plain encoding.
+pub spec fn Rules.plain_form(self, verse: Verse) -> [Char] {
+  @encodings.plain_text(without_vowel_marks(verse.written.char_list()))
+}
+
+pub spec fn Rules.are_letters_of(self, letters: [Letter], verse: Verse) -> Bool {
+  letters == @counted(letters_in(@plain_form(verse)))
+    and @unignored(letters.flat_map(letter => letter)) == @unignored(@plain_form(verse))
+}
+
+pub spec fn Rules.counted(self, letters: [[Char]]) -> [[Char]] {
+  letters.filter(letter => @is_counted(letter)).map(letter => @counted_part(letter))
+}
+
+spec fn Rules.is_counted(self, letter: [Char]) -> Bool {
+  any char in letter { not @ignored.has(char) }
+}
+
+spec fn Rules.counted_part(self, letter: [Char]) -> [Char] {
+  letter.filter(char => not is_mark(char) or not @ignored.has(char))
+}
+
+pub spec fn Rules.unignored(self, text: [Char]) -> [Char] {
+  text.filter(char => not @ignored.has(char))
+}
+
+proof fn only_ignored_are_left_out(rules: Rules, letters: [[Char]]) {
+  claim rules.unignored(rules.counted(letters).flat_map(letter => letter))
+    == rules.unignored(letters.flat_map(letter => letter))
+
+  last = letters.last() else return
+  earlier = letters[..letters.size - 1]
+  only_ignored_are_left_out(rules, earlier)
+  only_ignored_marks_are_left_out(rules, last)
+  if rules.is_counted(last) {
+    prove rules.counted(letters) == rules.counted(earlier) + [rules.counted_part(last)]
+  } else {
+    prove rules.counted(letters) == rules.counted(earlier)
+    prove rules.unignored(last).size == 0
+  }
+}
+
+proof fn only_ignored_marks_are_left_out(rules: Rules, letter: [Char]) {
+  claim rules.unignored(rules.counted_part(letter)) == rules.unignored(letter)
+
+  if letter.size > 0 {
+    only_ignored_marks_are_left_out(rules, letter[..letter.size - 1])
+  }
 }

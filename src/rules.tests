@@ -38,3 +38,12 @@ test "a row has to have one countable letter and a number" {
     ..,
   }
 }
+
+test "any character that the editor hasn't declared is left to be counted" {
+  rules = sample.read_rules()
+  for code in 0..=0xffff {
+    char = Char.of(u32(code)) else continue
+    if rules.encodings.declared.has(char) or rules.ignored.has(char) { continue }
+    expect rules.letters([char]) == [[char]]
+  }
+}
