@@ -1,7 +1,7 @@
 // Reads the recorded chronograms.
 import unicode
 import ./counting { Amount, Hint, Puzzle, Sign }
-import ./notation { Mistake, is_number, read_number }
+import ./notation { Mistake, is_number, read_number, spells_number }
 import ./rules { Rules }
 import ./sheet
 import ./verse { Verse }
@@ -13,8 +13,20 @@ pub data Chronogram { line: Int, title: Text, phrase: Verse, hints: List<Recorde
 
 // Every column is required, so that a misspelled heading can't silently drop the hints.
 pub fn read(text: Str) -> List<Chronogram> {
+  claim if succeeds {
+    any sheet.read(source, _) returned rows {
+      source == text
+        and result.size == rows.size
+        and every at, row in rows { is_recorded_in(result[at], row) }
+    }
+  }
+
+  rows = sheet.read(text, ["title", "phrase", "year", "add", "subtract"])
   var chronograms = List<Chronogram>()
-  for row in sheet.read(text, ["title", "phrase", "year", "add", "subtract"]) {
+  for at, row in rows {
+    invariant chronograms.size == at
+    invariant every done in 0..at { is_recorded_in(chronograms[done], rows[done]) }
+
     chronograms.push(from_row(row))
   }
 
@@ -22,7 +34,7 @@ pub fn read(text: Str) -> List<Chronogram> {
 }
 
 fn from_row(row: sheet.Row) -> Chronogram {
-  claim if succeeds { result.phrase.written == row.cell("phrase") }
+  claim if succeeds { is_recorded_in(result, row) }
 
   if unicode.trim(row.cell("phrase")).is_empty() {
     fail Mistake { line: row.line, message: "the phrase is blank" }
@@ -39,11 +51,21 @@ fn from_row(row: sheet.Row) -> Chronogram {
 }
 
 // Hints are separated by Latin or Urdu semicolons.
+fn split_hints(cell: Str) -> List<Text> {
+  unicode
+    .split_where(cell, char => char is ';' | '\u{61b}')
+    .map(part => copy unicode.trim(part))
+    .filter(hint => not hint.is_empty())
+}
+
 fn read_hints(sign: Sign, cell: Str, line: Int) -> List<RecordedHint> {
+  claim if succeeds { are_hints_in(result, sign, split_hints(cell)) }
+
+  texts = split_hints(cell)
   var hints = List<RecordedHint>()
-  for part in unicode.split_where(cell, char => char is ';' | '\u{61b}') {
-    hint = unicode.trim(part)
-    if hint.is_empty() { continue }
+  for at, hint in texts {
+    invariant are_hints_in(hints, sign, texts[..at])
+
     clue: Clue = if is_number(hint) {
       :number(read_number(hint, line))
     } else {
@@ -80,6 +102,24 @@ fn Clue.amount(self, rules: Rules) -> Amount {
 }
 
 // ## What the claims mean
+
+spec fn is_recorded_in(chronogram: Chronogram, row: sheet.Row) -> Bool {
+  added = split_hints(row.cell("add"))
+  chronogram.phrase.written == row.cell("phrase")
+    and spells_number(unicode.trim(row.cell("year")), chronogram.year)
+    and added.size <= chronogram.hints.size
+    and are_hints_in(chronogram.hints[..added.size], :add, added)
+    and are_hints_in(chronogram.hints[added.size..], :subtract, split_hints(row.cell("subtract")))
+}
+
+spec fn are_hints_in(hints: [RecordedHint], sign: Sign, texts: [Text]) -> Bool {
+  hints.size == texts.size and every at, hint in hints {
+    hint.sign == sign and match hint.clue {
+      :number(number) => spells_number(texts[at], number)
+      :words(verse) => verse.written == texts[at] and not is_number(texts[at])
+    }
+  }
+}
 
 spec fn is_amount_of(amount: Amount, clue: Clue, rules: Rules) -> Bool {
   match (clue, amount) {

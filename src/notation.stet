@@ -33,12 +33,17 @@ pub fn is_number(word: Str) -> Bool {
 
 // The digits may be those of any script.
 pub fn read_number(word: Str, line: Int) -> u32 {
+  claim if succeeds { spells_number(word, result) }
+
   if not is_number(word) {
     fail Mistake { line, message: "\"{word}\" isn't a whole number" }
   }
 
+  digits = word.char_list()
   var number: u32 = 0
-  for char in word.chars {
+  for at, char in digits {
+    invariant number == decimal_value(digits[..at])
+
     digit = unicode.digit_value(char) else panic("a number has only digits")
     number = u32.of(Int(number) * 10 + digit)
       else fail Mistake { line, message: "{word} is too large" }
@@ -59,4 +64,15 @@ pub fn printable(text: Str) -> Text {
   }
 
   shown
+}
+
+// ## What the claims mean
+
+pub spec fn spells_number(word: Str, number: Int) -> Bool {
+  is_number(word) and number == decimal_value(word.char_list())
+}
+
+spec fn decimal_value(digits: [Char]) -> Int {
+  last = digits.last() else return 0
+  10 * decimal_value(digits[..digits.size - 1]) + (unicode.digit_value(last) else 0)
 }
