@@ -7,6 +7,8 @@
   convention says how they're read: in full, by their first letters, or not at all.
 - **Does a letter that only some conventions value prevent every match?** It's taken to prevent a
   match only under the conventions that have no value for it.
+- **May a letter be declared equivalent to a digit, as in `same ا ۱`?** It's refused, since a hint
+  written with one would be a number, and with the other a word. Spaces and semicolons are like that.
 
 ## Rules that must always hold
 1. The poet's text is never altered to make a sum fit. Only vowel marks are left out of the count.
@@ -27,6 +29,8 @@
 - An unknown letter in a hint prevents a match even if the convention wouldn't count that letter.
 - An equivalence is between one character and a plain encoding. A character can be declared once,
   and can't also be part of a plain encoding.
+- A digit can be equivalent only to the same digit, a space to a space, and `;` to `؛`. A plain
+  encoding of several characters can't be a number, hold a semicolon, or start or end with a space.
 - The table, or one convention, is refused if it gives two values to a letter in any of its encodings,
   or gives one to an ignored character or to several letters at once, such as a declared ligature.
 - A letter that only a convention values is worth 0 by the table when a match is explained, so its

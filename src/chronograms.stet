@@ -1,7 +1,7 @@
 // Reads the recorded chronograms.
 import unicode
 import ./counting { Amount, Hint, Puzzle, Sign }
-import ./notation { Mistake, is_number, read_number, spells_number }
+import ./notation { Mistake, is_number, read_number, separates_hints, spells_number }
 import ./rules { Rules }
 import ./sheet
 import ./verse { Verse }
@@ -50,10 +50,8 @@ fn from_row(row: sheet.Row) -> Chronogram {
   }
 }
 
-// Hints are separated by Latin or Urdu semicolons.
 fn split_hints(cell: Str) -> List<Text> {
-  unicode
-    .split_where(cell, char => char is ';' | '\u{61b}')
+  unicode.split_where(cell, separates_hints)
     .map(part => copy unicode.trim(part))
     .filter(hint => not hint.is_empty())
 }

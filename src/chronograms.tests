@@ -1,3 +1,5 @@
+import ./declarations { Declarations }
+import ./notation { code_points }
 import ./sample
 
 const header = "title,phrase,year,add,subtract\n"
@@ -25,3 +27,23 @@ expect read(
 ) fails Mistake { line: 2, .. }
 
 expect read("title,phrase,year,add,substract\n") fails Mistake { line: 1, .. }
+
+// Returns a puzzle for each place that the text could have in a cell of hints.
+fn puzzles_hinting(text: Str, rules: Rules) -> List<Puzzle> {
+  neighbors = ["", "ب", "2", " ", ";"]
+  var rows = ""
+  for before in neighbors {
+    for after in neighbors { rows.add("A,ب,1,{before}{text}{after},\n") }
+  }
+
+  read(header + rows).map(chronogram => chronogram.puzzle(rules))
+}
+
+test "an equivalence that's accepted holds anywhere in a cell of hints" {
+  char: Char = each('x', '۱', '\u{a0}', '\u{61b}')
+  plain = each("ا", "1", "2", " ", ";", "اب", "12", "ا1", "1ا", "ا ", " ا", "ا ب", "1 2", "ا;ب")
+  conventions = "same {code_points(plain.char_list())} {code_points([char])}\nconvention a"
+  declarations = Declarations.read(conventions) catch Mistake(_) { return }
+  rules = Rules.read("letter,value\n", declarations)
+  expect puzzles_hinting("{char}", rules) == puzzles_hinting(plain, rules)
+}

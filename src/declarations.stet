@@ -2,7 +2,7 @@
 import unicode
 import ./counting { HintReading, Values }
 import ./encodings { Encodings, Letter }
-import ./notation { Mistake, code_points, read_chars, read_number, text_of }
+import ./notation { Mistake, are_alike_in_hints, code_points, read_chars, read_number, text_of }
 import ./verse { Verse, is_mark }
 
 // A convention as it's declared, which is by how it differs from the table.
@@ -52,6 +52,14 @@ fn Declarations.add_encoding(edit self, word: Str, plain_word: Str, line: Int) {
   [char] = chars else fail Mistake {
     line,
     message: "{code_points(chars)} is several characters, so it has to be the first on its line",
+  }
+
+  if not are_alike_in_hints(char, plain) {
+    fail Mistake {
+      line,
+      message: "{code_points(chars)} can't stand for {code_points(plain)}, since digits, spaces "
+        + "and semicolons have their own meanings in hints",
+    }
   }
 
   @encodings.declare(char, plain) catch conflict {

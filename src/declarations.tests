@@ -39,6 +39,24 @@ test "a line that stripping would defeat is refused" {
   expect refusal("convention a;value 1 U+0670") == "2: {message}"
 }
 
+test "an equivalence that wouldn't hold in a hint is refused" {
+  (plain, char) = each(
+    ("U+0627", "U+06F1"),       // alif and the Urdu digit one
+    ("U+0032", "U+06F1"),       // two different digits
+    ("U+0031+0032", "U+246B"),  // a number and its circled form
+    ("U+0020", "U+200C"),       // a space and a non-joiner
+    ("U+003B", "U+037E"),       // a semicolon and the Greek question mark
+  )
+  expect refusal("same {plain} {char}")
+    == "1: {char} can't stand for {plain}, since digits, spaces and semicolons have their own "
+      + "meanings in hints"
+}
+
+test "digits, spaces and semicolons may stand for their own kind, and a ligature for words" {
+  line = each("same 1 ۱", "same U+0020 U+00A0", "same U+003B ؛", "same U+062C+0020+062C U+FDFB")
+  expect refusal("{line};convention a") == "accepted"
+}
+
 test "lines in the wrong order are refused" {
   expect refusal(each("ignore x;same k q", "convention a;same k q"))
     == `2: the "same" lines have to come first`

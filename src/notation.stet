@@ -27,6 +27,26 @@ pub fn text_of(chars: [Char]) -> Text {
   text
 }
 
+// Hints are separated by Latin or Urdu semicolons.
+pub fn separates_hints(char: Char) -> Bool { char is ';' | '\u{61b}' }
+
+// A cell of hints is split, trimmed and searched for numbers as it's written. Returns true if that
+// goes the same way for a character as for its plain encoding.
+pub fn are_alike_in_hints(char: Char, plain: [Char]) -> Bool {
+  require not plain.is_empty()
+
+  if plain is [other] {
+    return separates_hints(char) == separates_hints(other)
+      and char.is_space() == other.is_space()
+      and unicode.digit_value(char) == unicode.digit_value(other)
+  }
+
+  has_separator = separates_hints(char) or plain.any(separates_hints)
+  has_outer_space = char.is_space() or plain[0].is_space() or plain[plain.size - 1].is_space()
+  has_number = unicode.is_digit(char) or plain.all(unicode.is_digit)
+  not (has_separator or has_outer_space or has_number)
+}
+
 pub fn is_number(word: Str) -> Bool {
   not word.is_empty() and word.char_list().all(unicode.is_digit)
 }
