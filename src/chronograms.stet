@@ -1,4 +1,6 @@
 // Reads the recorded chronograms.
+part equivalence
+
 import unicode
 import ./counting { Amount, Hint, Puzzle, Sign }
 import ./notation { Mistake, is_number, read_number, separates_hints, spells_number }

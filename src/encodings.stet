@@ -1,6 +1,6 @@
 // Turns stripped text into letters, so that encodings which the editor has declared equivalent
 // can't be told apart afterwards.
-import ./verse { is_mark }
+import ./verse { is_mark, is_vowel_mark }
 
 // A character and the marks on it, in its plain encoding.
 pub type Letter = List<Char>
@@ -11,6 +11,10 @@ pub type Encodings { pub readonly declared: Map<Char, List<Char>> }
   claim every _, plain in @declared {
     every char in plain { not @declared.has(char) }
   }
+  // Stripping comes first, so it mustn't touch either side of an equivalence.
+  claim every char, plain in @declared {
+    not is_vowel_mark(char) and every part in plain { not is_vowel_mark(part) }
+  }
 
 pub type Conflict = declared_twice(Char) | also_plain(Char)
 
@@ -18,6 +22,7 @@ pub fn Encodings.new() -> Encodings { Encodings { declared: Map() } }
 
 pub fn Encodings.declare(edit self, char: Char, plain: [Char]) {
   require not plain.is_empty()
+  proved require not is_vowel_mark(char) and every part in plain { not is_vowel_mark(part) }
 
   claim if succeeds { @declared.get(char) == plain }
   claim every earlier, its_plain in old @declared { @declared.get(earlier) == its_plain }
@@ -110,10 +115,10 @@ pub proof fn equivalents_are_the_same_letters(
   plain_is_unchanged(encodings, encodings.declared[char])
 }
 
-proof fn plain_is_unchanged(encodings: Encodings, text: [Char]) {
+pub proof fn plain_is_unchanged(encodings: Encodings, text: [Char]) {
   require every char in text { not encodings.declared.has(char) }
 
-  claim text.flat_map(char => encodings.plain(char)) == text
+  claim encodings.plain_text(text) == text
 
   if text.size > 0 { plain_is_unchanged(encodings, text[..text.size - 1]) }
 }

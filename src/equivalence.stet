@@ -1,0 +1,57 @@
+// Proves that how a chronogram's phrase and hints are encoded can't change its totals or matches.
+part of chronograms
+
+import ./counting { Convention, matching }
+import ./encodings { plain_is_unchanged }
+import ./verse { without_vowel_marks }
+
+// Writing a declared character for its plain encoding, anywhere, leaves the plain form as it was.
+// So does doing that any number of times.
+pub proof fn equivalents_have_one_plain_form(
+  rules: Rules,
+  one: Verse,
+  other: Verse,
+  before: [Char],
+  char: Char,
+  after: [Char],
+) {
+  require rules.encodings.declared.has(char)
+  require one.written.char_list() == before + [char] + after
+  require other.written.char_list() == before + rules.encodings.declared[char] + after
+
+  claim rules.plain_form(one) == rules.plain_form(other)
+
+  plain = rules.encodings.declared[char]
+  prove without_vowel_marks(plain) == plain
+  prove without_vowel_marks([char]) == [char]
+  plain_is_unchanged(rules.encodings, plain)
+}
+
+pub proof fn equivalents_count_the_same(rules: Rules, one: Chronogram, other: Chronogram) {
+  require have_one_plain_form(rules, one, other)
+
+  claim one.puzzle(rules) == other.puzzle(rules)
+  claim every convention: Convention {
+    convention.total(one.puzzle(rules)) == convention.total(other.puzzle(rules))
+  }
+
+  claim identical(
+    matching(rules.conventions, one.puzzle(rules)),
+    matching(rules.conventions, other.puzzle(rules)),
+  )
+}
+
+spec fn have_one_plain_form(rules: Rules, one: Chronogram, other: Chronogram) -> Bool {
+  rules.plain_form(one.phrase) == rules.plain_form(other.phrase)
+    and one.year == other.year
+    and one.hints.size == other.hints.size
+    and every at, hint in one.hints { are_one_hint(rules, hint, other.hints[at]) }
+}
+
+spec fn are_one_hint(rules: Rules, one: RecordedHint, other: RecordedHint) -> Bool {
+  one.sign == other.sign and match (one.clue, other.clue) {
+    (:number(a), :number(b)) => a == b
+    (:words(a), :words(b)) => rules.plain_form(a) == rules.plain_form(b)
+    else => false
+  }
+}
