@@ -110,11 +110,11 @@ spec fn exact_total(convention: Convention, puzzle: Puzzle) -> Int {
     + puzzle.hints.sum(hint => exact_adjustment(convention.values, convention.hints, hint))
 }
 
-spec fn exact_sum(values: Values, letters: [Letter]) -> Int {
+pub spec fn exact_sum(values: Values, letters: [Letter]) -> Int {
   letters.sum(letter => Int(values.get(letter) else 0))
 }
 
-spec fn exact_adjustment(values: Values, reading: HintReading, hint: Hint) -> Int {
+pub spec fn exact_adjustment(values: Values, reading: HintReading, hint: Hint) -> Int {
   amount = match (reading, hint.amount) {
     (:ignored, _) => 0
     (_, :number(number)) => Int(number)
