@@ -1,5 +1,5 @@
 // Reads the recorded chronograms.
-part equivalence
+part equivalence, unknowns
 
 import unicode
 import ./counting { Amount, Hint, Puzzle, Sign }

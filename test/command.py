@@ -23,10 +23,13 @@ def run(records):
     return subprocess.run([os.environ["PROGRAM"], *options, records], capture_output=True, encoding="utf-8")
 
 
-def run_on(phrases, year=1):
-    rows = "".join(f"A,{phrase},{year},,\n" for phrase in phrases)
-    Path("records.csv").write_text("title,phrase,year,add,subtract\n" + rows, encoding="utf-8")
+def run_on_rows(rows):
+    Path("records.csv").write_text("title,phrase,year,add,subtract\n" + "".join(rows), encoding="utf-8")
     return run("records.csv")
+
+
+def run_on(phrases, year=1):
+    return run_on_rows(f"A,{phrase},{year},,\n" for phrase in phrases)
 
 
 def totals(outcome):
@@ -58,6 +61,22 @@ class Command(unittest.TestCase):
         for form in ["NFC", "NFKD"]:
             recoded = totals(run_on(unicodedata.normalize(form, phrase) for phrase in phrases))
             self.assertEqual([row[1:] for row in recoded], [row[1:] for row in counted])
+
+    def test_every_arabic_character_that_the_sample_lacks_is_reported(self):
+        # The conventions file names a character as itself, or by its code point.
+        conventions = (SAMPLE / "conventions.txt").read_text(encoding="utf-8")
+        codes = [*range(0x600, 0x700), *range(0x750, 0x780), *range(0x8A0, 0x900), *range(0xFB50, 0xFF00)]
+        unknown = [
+            chr(code)
+            for code in codes
+            if not (0x64B <= code <= 0x652 or 0x656 <= code <= 0x658 or code == 0x670)
+            and chr(code) not in TABLE and chr(code) not in conventions and f"+{code:04X}" not in conventions
+        ]
+        for row in ["A,ب{},2,,\n", "A,ب,2,ء{},\n", "A,ب,2,,ء{}\n"]:
+            outcome = run_on_rows(row.format(char) for char in unknown)
+            reported = re.findall(r"^  unknown letter: \S*(\w{4}) .* every convention$", outcome.stdout, re.MULTILINE)
+            self.assertEqual("".join(chr(int(code, 16)) for code in reported), "".join(unknown))
+            self.assertNotIn("  match: ", outcome.stdout)
 
     def test_large_counts_in_the_summary(self):
         outcome = run_on(["ا"] * 1000)
