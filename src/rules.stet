@@ -16,6 +16,19 @@ pub data Rules {
 
 // `table_text` is the same file that the old module reads.
 pub fn Rules.read(table_text: Str, declarations: Declarations) -> Rules {
+  claim if succeeds {
+    identical(result.encodings, declarations.encodings)
+      and identical(result.ignored, declarations.ignored)
+  }
+
+  // Every declared convention is tried, and no other.
+  claim if succeeds {
+    result.conventions.size == declarations.conventions.size
+      and every at, declared in declarations.conventions {
+        is_as_declared(result.conventions[at], declared, result.table_values)
+      }
+  }
+
   var table_values = Values()
   for row in sheet.read(table_text, ["letter", "value"]) {
     letter = declarations.countable_letter(row.cell("letter").char_list(), row.line)
@@ -32,9 +45,7 @@ pub fn Rules.read(table_text: Str, declarations: Declarations) -> Rules {
 }
 
 fn over_table(declared: Declared, table_values: Values) -> Convention {
-  claim every letter: Letter {
-    result.values.get(letter) == (declared.variants.get(letter) else table_values.get(letter))
-  }
+  claim is_as_declared(result, declared, table_values)
 
   var values = copy table_values
   for letter, value in declared.variants { values[letter] = value }
@@ -70,6 +81,14 @@ pub fn Rules.as_written(self, text: [Char]) -> List<List<Char>> {
 }
 
 // ## What the claims mean
+
+spec fn is_as_declared(convention: Convention, declared: Declared, table_values: Values) -> Bool {
+  convention.name == declared.name
+    and convention.hints == (declared.hints else :whole)
+    and every letter: Letter {
+      convention.values.get(letter) == (declared.variants.get(letter) else table_values.get(letter))
+    }
+}
 
 // What the poet wrote, without its vowel marks and in its plain encoding.
 pub spec fn Rules.plain_form(self, verse: Verse) -> [Char] {

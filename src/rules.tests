@@ -8,6 +8,15 @@ test "a convention changes only the letters that it names" {
   expect rules.table_values[['ا', '\u{653}']] == 1
 }
 
+test "only what the files name is valued, ignored or equivalent" {
+  declarations =
+    Declarations.read("same k q c\nignore - _\nconvention a\nconvention b\nvalue 3 q z")
+  rules = Rules.read("letter,value\nk,20\nb,2\n", declarations)
+  expect rules.encodings.declared.keys() == ['q', 'c'] and rules.ignored.keys() == ['-', '_']
+  expect rules.table_values.keys() == [['k'], ['b']]
+  expect rules.conventions.map(convention => convention.values.values()) == [[20, 2], [3, 2, 3]]
+}
+
 test "ignored characters aren't letters" {
   text: List<Char> = ['\u{643}', ' ', '\u{640}', 'x']
   expect sample.read_rules().letters(text) == [['ک'], ['x']]
