@@ -93,7 +93,7 @@ pub fn matching(conventions: [Convention], puzzle: Puzzle) -> List<Convention> {
 
 // ## What the claims mean
 
-spec fn yields_year(convention: Convention, puzzle: Puzzle) -> Bool {
+pub spec fn yields_year(convention: Convention, puzzle: Puzzle) -> Bool {
   knows_every_letter(convention.values, puzzle) and exact_total(convention, puzzle) == puzzle.year
 }
 

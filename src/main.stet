@@ -6,6 +6,7 @@ import glue
 import io
 import system
 import ./chronograms { Chronogram }
+import ./counting { Puzzle, yields_year }
 import ./declarations { Declarations }
 import ./findings { Finding }
 import ./notation { Mistake, printable }
@@ -46,8 +47,14 @@ fn read_file<T: Owned>(
 
 // Returns true if every chronogram has a match.
 fn print_reports(rules: Rules, old_table: OldTable, records: [Chronogram]) -> Bool {
+  claim result == every chronogram in records { has_match(chronogram.puzzle(rules), rules) }
+
   var matched = 0
-  for chronogram in records {
+  for at, chronogram in records {
+    invariant matched <= at
+    invariant (matched == at)
+      == every done in records[..at] { has_match(done.puzzle(rules), rules) }
+
     finding = Finding.of(chronogram, rules, old_table)
     if not finding.matches.is_empty() { matched += 1 }
     Console.print(report.describe(chronogram, rules, finding))
@@ -74,4 +81,10 @@ fn main() -> u8 {
   }
 
   if all_matched { 0 } else { 1 }
+}
+
+// ## What the claims mean
+
+spec fn has_match(puzzle: Puzzle, rules: Rules) -> Bool {
+  any convention in rules.conventions { yields_year(convention, puzzle) }
 }
