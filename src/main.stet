@@ -49,8 +49,12 @@ fn read_file<T: Owned>(
 fn print_reports(rules: Rules, old_table: OldTable, records: [Chronogram]) -> Bool {
   claim result == every chronogram in records { has_match(chronogram.puzzle(rules), rules) }
 
+  // Each chronogram gets an entry, and then there's the summary.
+  claim Console.print.calls.size == records.size + 1
+
   var matched = 0
   for at, chronogram in records {
+    invariant Console.print.calls.size == at
     invariant matched <= at
     invariant (matched == at)
       == every done in records[..at] { has_match(done.puzzle(rules), rules) }

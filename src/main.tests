@@ -34,6 +34,46 @@ test "every matching convention is shown" with scenarios {
   })
 }
 
+test "no match is left out, however many there are" with scenarios {
+  with_sample(() => {
+    names = List.filled_by(300, at => "c{at}")
+    write_file("conventions", names.map(name => "convention {name}\n").join(""))
+    expect matches(run_on("A,ب,2,,")) == names
+  })
+}
+
+test "each entry has its record as it was written, its sums and its verdict" with scenarios {
+  with_sample(() => {
+    write_file("conventions", "convention a")
+    expect run_on("First,ب\u{64e},4,ج\u{650},1\nSecond,x,7,,").stdout.lines() == [
+      "Line 2: First",
+      "  phrase: ب\u{64e}",
+      "  add: ج\u{650}",
+      "  subtract: 1",
+      "  year: 4",
+      "              old site  table   a",
+      "    phrase           2      2   2    U+0628 ب",
+      "    add                     3   3    U+062C ج",
+      "    subtract               -1  -1",
+      "    total            2      4   4",
+      "    off by          -2      0   0",
+      "  match: a (old site 2, hints +2)",
+      "",
+      "Line 3: Second",
+      "  phrase: x",
+      "  year: 7",
+      "            old site  table  a",
+      "    phrase         0      ?  ?  unknown  U+0078 x",
+      "    total          0      ?  ?",
+      "    off by        -7      ?  ?",
+      "  unknown letter: U+0078 x rules out every convention",
+      "  no convention yields 7",
+      "",
+      "1 of 2 chronograms matched.",
+    ]
+  })
+}
+
 test "a match says why the old site missed it" with scenarios {
   with_sample(() => {
     expect labeled(run_on("A,باغ و بہار,1217,,"), "match")[0] == "usual (old site 1217)"
@@ -60,6 +100,14 @@ test "an unknown letter is reported once, and prevents a match" with scenarios {
     outcome = run_on(each("A,ښباغښ,1003,,", "A,باغ,1003,ښ,", "A,باغ,1003,,ښ"))
     expect labeled(outcome, "unknown letter") == ["U+069A ښ rules out every convention"]
     expect matches(outcome).is_empty() and outcome.exit_code == 1
+  })
+}
+
+test "every unknown letter is reported, with its marks" with scenarios {
+  with_sample(() => {
+    outcome = run_on("A,\u{671}با\u{65f},3,ښ,و\u{659}")
+    expect labeled(outcome, "unknown letter").map(line => copy line.cut(' ').0)
+      == ["U+0671", "U+0627+065F", "U+069A", "U+0648+0659"]
   })
 }
 

@@ -3,21 +3,24 @@ import ./chronograms { Chronogram, RecordedHint }
 import ./comparison { Explanation }
 import ./counting { Convention, Puzzle }
 import ./encodings { Letter }
-import ./findings { Finding }
+import ./findings { Finding, Match }
 import ./notation { code_points, printable, text_of }
 import ./rules { Rules }
 import ./worksheet
 
 pub fn describe(chronogram: Chronogram, rules: Rules, finding: Finding) -> Text {
+  entry_lines(chronogram, rules, finding).map(line => printable(line) + "\n").join("")
+}
+
+fn entry_lines(chronogram: Chronogram, rules: Rules, finding: Finding) -> List<Text> {
+  claim every found in finding.matches { result.has(match_line(found)) }
+
   var lines = heading(chronogram)
   for line in worksheet.lines(chronogram, rules, finding) { lines.push("    {line}") }
   lines.append(unknown_letters(rules.conventions, finding.puzzle))
-  for found in finding.matches {
-    lines.push("  match: {found.name} ({causes(found.explanation)})")
-  }
-
+  for found in finding.matches { lines.push(match_line(found)) }
   if finding.matches.is_empty() { lines.push("  no convention yields {chronogram.year}") }
-  lines.map(line => printable(line) + "\n").join("")
+  lines
 }
 
 fn heading(chronogram: Chronogram) -> List<Text> {
@@ -57,6 +60,8 @@ fn unknown_letters(conventions: [Convention], puzzle: Puzzle) -> List<Text> {
     "  unknown letter: {code_points(letter)} {text_of(letter)} rules out {which}"
   })
 }
+
+fn match_line(found: Match) -> Text { "  match: {found.name} ({causes(found.explanation)})" }
 
 fn causes(explanation: Explanation) -> Text {
   var parts: List<Text> = ["old site {explanation.old_sum}"]
