@@ -66,7 +66,6 @@ fn spelling_effect(table_values: Values, convention: Convention, puzzle: Puzzle)
     - adjustment(table_values, convention.hints, puzzle.hints)
   has_variant = counted_letters(puzzle, convention.hints)
     .any(letter => is_variant(table_values, convention, letter))
-  prove has_variant == counts_variant(table_values, convention, puzzle)
   prove if not has_variant { effect == 0 } by {
     only_variants_change_the_total(table_values, convention, puzzle)
   }
@@ -78,10 +77,7 @@ fn counted_letters(puzzle: Puzzle, reading: HintReading) -> List<Letter> {
   claim result == puzzle.phrase + puzzle.hints.flat_map(hint => counted_in(hint, reading))
 
   var counted = copy puzzle.phrase
-  for at, hint in puzzle.hints {
-    invariant counted
-      == puzzle.phrase + puzzle.hints[..at].flat_map(done => counted_in(done, reading))
-
+  for hint in puzzle.hints {
     if hint.amount is :letters(letters) {
       counted.extend(letters[..reading.letters_counted(letters.size)])
     }
@@ -173,23 +169,10 @@ proof fn only_variants_change_the_total(
   claim total_by(convention.values, convention.hints, puzzle)
     == total_by(table_values, convention.hints, puzzle)
 
-  only_variants_change_a_sum(table_values, convention, puzzle.phrase)
   prove every hint in puzzle.hints {
     exact_adjustment(convention.values, convention.hints, hint)
       == exact_adjustment(table_values, convention.hints, hint)
-  } by {
-    only_variants_change_a_sum(table_values, convention, counted_in(hint, convention.hints))
   }
-}
-
-proof fn only_variants_change_a_sum(
-  table_values: Values,
-  convention: Convention,
-  letters: [Letter],
-) {
-  require not differ_on(table_values, convention, letters)
-
-  claim exact_sum(convention.values, letters) == exact_sum(table_values, letters)
 }
 
 // Equivalent encodings make the same puzzle, and differ only in what the old site counted. That can

@@ -61,9 +61,7 @@ pub fn adjustment(values: Values, reading: HintReading, hints: [Hint]) -> Int {
   claim result == hints.sum(hint => exact_adjustment(values, reading, hint))
 
   var total = 0
-  for at, hint in hints {
-    invariant total == hints[..at].sum(done => exact_adjustment(values, reading, done))
-
+  for hint in hints {
     if reading is :ignored { continue }
     amount = match hint.amount {
       :number(number) => Int(number)

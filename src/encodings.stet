@@ -51,10 +51,7 @@ fn split_letters(text: [Char]) -> List<Letter> {
   claim result.flat_map(letter => letter) == text
 
   var letters = List<Letter>()
-  for at, char in text {
-    invariant letters == letters_in(text[..at])
-    invariant letters.flat_map(letter => letter) == text[..at]
-
+  for char in text {
     if is_mark(char) and not letters.is_empty() {
       letters[letters.size - 1].push(char)
     } else {

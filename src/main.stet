@@ -54,10 +54,9 @@ fn print_reports(rules: Rules, old_table: OldTable, records: [Chronogram]) -> Bo
 
   var matched = 0
   for at, chronogram in records {
-    invariant Console.print.calls.size == at
+    // The count falls behind for good at the first chronogram that has no match.
     invariant matched <= at
-    invariant (matched == at)
-      == every done in records[..at] { has_match(done.puzzle(rules), rules) }
+      and (matched == at) == every done in records[..at] { has_match(done.puzzle(rules), rules) }
 
     finding = Finding.of(chronogram, rules, old_table)
     if not finding.matches.is_empty() { matched += 1 }

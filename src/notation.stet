@@ -59,11 +59,8 @@ pub fn read_number(word: Str, line: Int) -> u32 {
     fail Mistake { line, message: "\"{word}\" isn't a whole number" }
   }
 
-  digits = word.char_list()
   var number: u32 = 0
-  for at, char in digits {
-    invariant number == decimal_value(digits[..at])
-
+  for char in word.chars {
     digit = unicode.digit_value(char) else panic("a number has only digits")
     number = u32.of(Int(number) * 10 + digit)
       else fail Mistake { line, message: "{word} is too large" }

@@ -127,7 +127,6 @@ proof fn only_ignored_are_left_out(rules: Rules, letters: [[Char]]) {
   if rules.is_counted(last) {
     prove rules.counted(letters) == rules.counted(earlier) + [rules.counted_part(last)]
   } else {
-    prove rules.counted(letters) == rules.counted(earlier)
     prove rules.unignored(last).size == 0
   }
 }

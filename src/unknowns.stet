@@ -37,9 +37,7 @@ proof fn is_in_a_letter(rules: Rules, verse: Verse, letters: [Letter], char: Cha
 
   claim any letter in letters { letter.has(char) }
 
-  prove without_vowel_marks(verse.written.char_list()).has(char)
   prove rules.plain_form(verse).has(char)
-  prove rules.unignored(rules.plain_form(verse)).has(char)
   prove letters.flat_map(letter => letter).has(char)
 }
 
