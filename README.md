@@ -59,21 +59,39 @@ is written as itself or as `U+0643`, and a sequence as itself or as `U+0627+0653
 | `hints READING` | This convention reads hints `whole` (the default), by their `first_letter`, or has them `ignored`. A hint that's a number counts in full unless it's ignored. |
 
 ## How far it's checked
-**Proved:**
-- Putting a declared encoding in place of its plain one, anywhere in a stripped text, gives the same
-  letters. Counting is given only letters, so the two have the same value.
-- Given a chronogram's letters, the matches are exactly the conventions that have a value for every
-  letter and whose total, with the hints, is the year.
+**Proved,** for files that are accepted:
+- Each row of the chronograms file becomes one chronogram, with its phrase as it was written, its
+  year, and each hint that was found in its cells. Parsing the CSV, and splitting a cell into hints,
+  are only tested.
+- The letters of a phrase or a hint are exactly what was written, once the vowel marks are out,
+  declared encodings are made plain, and ignored characters are left out. Nothing else is lost, added
+  or moved, and a mark stays with the letter before it. Which characters are marks, vowel marks or
+  digits is only tested, but a madd or a hamza (U+0653 to U+0655, U+065F) is never a vowel mark.
+- Writing a declared encoding for its plain one, anywhere in a phrase or in a hint's words, changes
+  no convention's total and no match (src/equivalence.stet). That it can't change where a hint starts
+  and ends, or whether it's a number, is only tested.
+- The conventions that are tried are the ones that were read, each laid over the table. The matches
+  are exactly those that have a value for every letter and whose total, with the hints, is the year.
 - A convention has no total if it lacks a value for any letter of the phrase or a hint, and each such
-  letter is in its list of unknown ones.
-- The old site's values, the encoding, the spelling and the hints add up to a convention's total. An
-  encoding accident is named exactly when the old site's value for some letter isn't the table's, and
-  a convention that has the table's values is never said to differ in spelling.
+  letter is in its list of unknown ones. So a written character that it doesn't know, and that isn't
+  a vowel mark, declared or ignored, is in that list and prevents its match (src/unknowns.stet).
+  Printing the list is only tested.
+- Each match's causes add up to the gap between the old site's sum and the year. The encoding's share
+  is the phrase by the table, less the old sum. The hints' share is their value by the table, as the
+  convention reads them. The spelling's is what the convention's own values change.
+- An encoding accident is named exactly when the old site's value for some letter isn't the table's,
+  and spelling exactly when the convention departs from the table on a letter that it counts. Nothing
+  that the old site counted can change the share of spelling or of the hints. Getting the old site's
+  value for each letter is only tested.
+- The report has as many entries as there are chronograms, and a line is made for every match. The
+  run counts as a success exactly when every chronogram has a match. The text that's printed, and
+  turning that success into an exit code, are only tested.
 
-**Checked on every call:** that Python's stripping took out only marks, and never a madd or a hamza,
-and that it added and moved nothing. Otherwise the command stops.
+**Checked on every call:** that Python's stripping took out all twelve vowel marks (NOTES.md lists
+them) and changed nothing else, and that Python gave one old value for each letter. Otherwise the
+command stops.
 
-**Only tested:** reading the three files, leaving out ignored characters, where one letter ends and
-the next begins, the old module and its sums, and all that's printed, including the phrase as it was
-written. Tests compare the command with an independent model, and the built program with the old
-module and with Python's Unicode normal forms.
+**Also only tested:** which files are accepted, reading the lines of the conventions file and the rows
+of the table, the old module and its sums, and the worksheet. Tests compare the command with an
+independent model, and the built program with the old module and with Python's Unicode normal forms.
+The old module's stripping is tried on every code point.
