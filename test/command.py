@@ -18,9 +18,10 @@ import abjad
 TABLE = abjad.parse_table((SAMPLE / "letters.csv").read_text(encoding="utf-8"))
 
 
-def run(records):
+def run(records, stdout=subprocess.PIPE):
     options = ["--table", SAMPLE / "letters.csv", "--conventions", SAMPLE / "conventions.txt"]
-    return subprocess.run([os.environ["PROGRAM"], *options, records], capture_output=True, encoding="utf-8")
+    command = [os.environ["PROGRAM"], *options, records]
+    return subprocess.run(command, stdout=stdout, stderr=subprocess.PIPE, encoding="utf-8")
 
 
 def run_on_rows(rows):
@@ -50,6 +51,15 @@ class Command(unittest.TestCase):
         outcome = run("old.csv")
         self.assertEqual((outcome.returncode, outcome.stdout), (2, ""))
         self.assertIn("UTF-8", outcome.stderr)
+
+    @unittest.skipUnless(os.path.exists("/dev/full"), "there's no device that's always full")
+    def test_a_report_that_is_lost_to_a_full_disk(self):
+        for rows in ["A,ب,3,,\n", "A,ب,2,,\n", "A,ب,3,,\n" * 2000]:
+            Path("records.csv").write_text("title,phrase,year,add,subtract\n" + rows, encoding="utf-8")
+            with open("/dev/full", "w") as full:
+                outcome = run("records.csv", stdout=full)
+            self.assertEqual(outcome.returncode, 3)
+            self.assertEqual(outcome.stderr, "chronogram: the report couldn't be written in full\n")
 
     def test_an_archive_has_the_old_sums_and_counts_the_same_in_any_normal_form(self):
         rng = random.Random(1)
