@@ -37,7 +37,8 @@ there for comparison, and only declared conventions can match. `?` is a letter w
 `.` a part of a hint that the convention doesn't count.
 
 The exit code is 0 if every chronogram has a match, 1 if some have none, and 2 if a file or an
-option can't be used, in which case nothing is counted.
+option can't be used, in which case nothing is counted. It's 3 if the report couldn't be written in
+full, as on a full disk.
 
 ## The editor's files
 All three are UTF-8. Numbers are whole, and may be in Urdu digits.

@@ -79,11 +79,17 @@ fn run(options: Options) -> Bool {
 
 fn main() -> u8 {
   // Exit codes 0 and 1 are verdicts, so they mean that the whole report was written.
-  claim if result <= 1 { after run(_) returned _ { Stdout.flush returned :done } }
+  claim if result <= 1 {
+    after run(_) returned _ { Stdout.flush returned :done }
+  }
 
   options = cli.read<Options>("chronogram") catch e { return cli.report(e) }
   all_matched = run(options) catch failure {
     return io.report(2, "chronogram: {system.unquoted_line(printable(failure.message))}")
+  }
+
+  if Stdout.flush() is not :done {
+    return io.report(3, "chronogram: the report couldn't be written in full")
   }
 
   if all_matched { 0 } else { 1 }
