@@ -87,6 +87,14 @@ test "a match says why the old site missed it" with scenarios {
   })
 }
 
+test "a direction mark beside a number doesn't hide the match" with scenarios {
+  with_sample(() => {
+    row = each("A,رستخیز,1273,,\u{200f}۴", "A,رستخیز,\u{200e}1273,,4", "A,رستخیز,1273,\u{200f},4")
+    expect labeled(run_on(row), "match").first() == "usual (old site 1277, hints -4)"
+    expect labeled(run_on(row), "add").is_empty()
+  })
+}
+
 test "one chronogram with no match makes the exit code 1" with scenarios {
   with_sample(() => {
     outcome = run_on("A,باغ,1004,,\nB,باغ,1003,,")
