@@ -47,3 +47,37 @@ test "an equivalence that's accepted holds anywhere in a cell of hints" {
   rules = Rules.read("letter,value\n", declarations)
   expect puzzles_hinting("{char}", rules) == puzzles_hinting(plain, rules)
 }
+
+// What can stand around a cell's text without being seen.
+table Padding      | text: Str {
+  space            | " "
+  no_break_space   | "\u{a0}"
+  arabic_mark      | "\u{61c}"
+  left_to_right    | "\u{200e}"
+  right_to_left    | "\u{200f}"
+  embedding        | "\u{202a}"
+  other_embedding  | "\u{202b}"
+  end_of_embedding | "\u{202c}"
+  override         | "\u{202d}"
+  isolate          | "\u{2066}"
+  end_of_isolate   | "\u{2069}"
+}
+
+test "numbers and blanks are read as they look" (
+  number: u32,
+  before: List<Padding>,
+  after: List<Padding>,
+) {
+  start = before.map(padding => padding.text).join("")
+  end = after.map(padding => padding.text).join("")
+  padded = "{start}{number}{end}"
+  [chronogram] =
+    read("{header}A,ب,{padded},{start};{padded},{padded};{end}") else panic("there's one row")
+  expect chronogram.year == number
+  expect chronogram.hints == [
+    RecordedHint { sign: :add, clue: :number(number) },
+    RecordedHint { sign: :subtract, clue: :number(number) },
+  ]
+
+  expect read("{header}A,{start}{end},1,,") fails Mistake { message: "the phrase is blank", .. }
+}
