@@ -8,7 +8,8 @@
 - **Does a letter that only some conventions value prevent every match?** It's taken to prevent a
   match only under the conventions that have no value for it.
 - **May a letter be declared equivalent to a digit, as in `same ا ۱`?** It's refused, since a hint
-  written with one would be a number, and with the other a word. Spaces and semicolons are like that.
+  written with one would be a number, and with the other a word. Spaces, direction marks and
+  semicolons are like that.
 
 ## Rules that must always hold
 1. The poet's text is never altered to make a sum fit. Only vowel marks are left out of the count.
@@ -21,6 +22,9 @@
 ## Other rules
 - No encodings are equivalent, and nothing but vowel marks is skipped, unless the editor says so.
   Even a space is an unknown letter until it's ignored.
+- Spaces and direction marks around a year or a hint's number are skipped, whether or not they're
+  ignored, and a phrase or a hint with nothing else is blank. That leaves out U+202E, which shows
+  digits in reverse.
 - The vowel marks are the old module's: U+064B to U+0652, U+0656 to U+0658 and U+0670. The command
   stops if it strips more or fewer. They include tashdid and khara zabar, so a doubled letter counts
   once, and no convention can count either. A declaration that has one is refused.
@@ -29,8 +33,9 @@
 - An unknown letter in a hint prevents a match even if the convention wouldn't count that letter.
 - An equivalence is between one character and a plain encoding. A character can be declared once,
   and can't also be part of a plain encoding.
-- A digit can be equivalent only to the same digit, a space to a space, and `;` to `؛`. A plain
-  encoding of several characters can't be a number, hold a semicolon, or start or end with a space.
+- A digit can be equivalent only to the same digit, a space to a space, a direction mark to a
+  direction mark, and `;` to `؛`. A plain encoding of several characters can't be a number, hold a
+  semicolon, or start or end with a space or a direction mark.
 - The table, or one convention, is refused if it gives two values to a letter in any of its encodings,
   or gives one to an ignored character or to several letters at once, such as a declared ligature.
 - A letter that only a convention values is worth 0 by the table when a match is explained, so its

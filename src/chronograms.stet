@@ -3,7 +3,7 @@ part equivalence, unknowns
 
 import unicode
 import ./counting { Amount, Hint, Puzzle, Sign }
-import ./notation { Mistake, is_number, read_number, separates_hints, spells_number }
+import ./notation { Mistake, is_number, read_number, separates_hints, spells_number, unpadded }
 import ./rules { Rules }
 import ./sheet
 import ./verse { Verse }
@@ -38,7 +38,7 @@ pub fn read(text: Str) -> List<Chronogram> {
 fn from_row(row: sheet.Row) -> Chronogram {
   claim if succeeds { is_recorded_in(result, row) }
 
-  if unicode.trim(row.cell("phrase")).is_empty() {
+  if unpadded(row.cell("phrase")).is_empty() {
     fail Mistake { line: row.line, message: "the phrase is blank" }
   }
 
@@ -48,14 +48,14 @@ fn from_row(row: sheet.Row) -> Chronogram {
     phrase: Verse.read(row.cell("phrase")),
     hints: read_hints(:add, row.cell("add"), row.line)
       + read_hints(:subtract, row.cell("subtract"), row.line),
-    year: read_number(unicode.trim(row.cell("year")), row.line),
+    year: read_number(unpadded(row.cell("year")), row.line),
   }
 }
 
 fn split_hints(cell: Str) -> List<Text> {
   unicode.split_where(cell, separates_hints)
     .map(part => copy unicode.trim(part))
-    .filter(hint => not hint.is_empty())
+    .filter(hint => not unpadded(hint).is_empty())
 }
 
 fn read_hints(sign: Sign, cell: Str, line: Int) -> List<RecordedHint> {
@@ -66,8 +66,8 @@ fn read_hints(sign: Sign, cell: Str, line: Int) -> List<RecordedHint> {
   for at, hint in texts {
     invariant are_hints_in(hints, sign, texts[..at])
 
-    clue: Clue = if is_number(hint) {
-      :number(read_number(hint, line))
+    clue: Clue = if is_number(unpadded(hint)) {
+      :number(read_number(unpadded(hint), line))
     } else {
       :words(Verse.read(hint))
     }
@@ -106,7 +106,7 @@ fn Clue.amount(self, rules: Rules) -> Amount {
 spec fn is_recorded_in(chronogram: Chronogram, row: sheet.Row) -> Bool {
   added = split_hints(row.cell("add"))
   chronogram.phrase.written == row.cell("phrase")
-    and spells_number(unicode.trim(row.cell("year")), chronogram.year)
+    and spells_number(unpadded(row.cell("year")), chronogram.year)
     and added.size <= chronogram.hints.size
     and are_hints_in(chronogram.hints[..added.size], :add, added)
     and are_hints_in(chronogram.hints[added.size..], :subtract, split_hints(row.cell("subtract")))
@@ -115,8 +115,8 @@ spec fn is_recorded_in(chronogram: Chronogram, row: sheet.Row) -> Bool {
 spec fn are_hints_in(hints: [RecordedHint], sign: Sign, texts: [Text]) -> Bool {
   hints.size == texts.size and every at, hint in hints {
     hint.sign == sign and match hint.clue {
-      :number(number) => spells_number(texts[at], number)
-      :words(verse) => verse.written == texts[at] and not is_number(texts[at])
+      :number(number) => spells_number(unpadded(texts[at]), number)
+      :words(verse) => verse.written == texts[at] and not is_number(unpadded(texts[at]))
     }
   }
 }

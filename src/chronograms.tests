@@ -23,14 +23,14 @@ test "a row becomes a puzzle, and its phrase is kept as it was written" {
 expect read(header).is_empty()
 
 expect read(
-  header + each("A, ,1,,", "A,ب,,,", "A,ب,1273 AH,,", "A,ب,1,99999999999,")
+  header + each("A, ,1,,", "A,ب,,,", "A,ب,1273 AH,,", "A,ب,1,99999999999,", "A,ب,\u{202e}12,,")
 ) fails Mistake { line: 2, .. }
 
 expect read("title,phrase,year,add,substract\n") fails Mistake { line: 1, .. }
 
 // Returns a puzzle for each place that the text could have in a cell of hints.
 fn puzzles_hinting(text: Str, rules: Rules) -> List<Puzzle> {
-  neighbors = ["", "ب", "2", " ", ";"]
+  neighbors = ["", "ب", "2", " ", ";", "\u{200f}"]
   var rows = ""
   for before in neighbors {
     for after in neighbors { rows.add("A,ب,1,{before}{text}{after},\n") }
@@ -40,8 +40,26 @@ fn puzzles_hinting(text: Str, rules: Rules) -> List<Puzzle> {
 }
 
 test "an equivalence that's accepted holds anywhere in a cell of hints" {
-  char: Char = each('x', '۱', '\u{a0}', '\u{61b}')
-  plain = each("ا", "1", "2", " ", ";", "اب", "12", "ا1", "1ا", "ا ", " ا", "ا ب", "1 2", "ا;ب")
+  char: Char = each('x', '۱', '\u{a0}', '\u{61b}', '\u{200f}')
+  plain = each(
+    "\u{200e}",
+    "\u{200e}1",
+    "1\u{200e}",
+    "ا",
+    "1",
+    "2",
+    " ",
+    ";",
+    "اب",
+    "12",
+    "ا1",
+    "1ا",
+    "ا ",
+    " ا",
+    "ا ب",
+    "1 2",
+    "ا;ب",
+  )
   conventions = "same {code_points(plain.char_list())} {code_points([char])}\nconvention a"
   declarations = Declarations.read(conventions) catch Mistake(_) { return }
   rules = Rules.read("letter,value\n", declarations)

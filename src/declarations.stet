@@ -57,8 +57,8 @@ fn Declarations.add_encoding(edit self, word: Str, plain_word: Str, line: Int) {
   if not are_alike_in_hints(char, plain) {
     fail Mistake {
       line,
-      message: "{code_points(chars)} can't stand for {code_points(plain)}, since digits, spaces "
-        + "and semicolons have their own meanings in hints",
+      message: "{code_points(chars)} can't stand for {code_points(plain)}, since digits, spaces, "
+        + "direction marks and semicolons have their own meanings in hints",
     }
   }
 

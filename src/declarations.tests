@@ -45,15 +45,22 @@ test "an equivalence that wouldn't hold in a hint is refused" {
     ("U+0032", "U+06F1"),       // two different digits
     ("U+0031+0032", "U+246B"),  // a number and its circled form
     ("U+0020", "U+200C"),       // a space and a non-joiner
+    ("U+200C", "U+200F"),       // a non-joiner and a direction mark
     ("U+003B", "U+037E"),       // a semicolon and the Greek question mark
   )
   expect refusal("same {plain} {char}")
-    == "1: {char} can't stand for {plain}, since digits, spaces and semicolons have their own "
-      + "meanings in hints"
+    == "1: {char} can't stand for {plain}, since digits, spaces, direction marks and semicolons "
+      + "have their own meanings in hints"
 }
 
-test "digits, spaces and semicolons may stand for their own kind, and a ligature for words" {
-  line = each("same 1 ۱", "same U+0020 U+00A0", "same U+003B ؛", "same U+062C+0020+062C U+FDFB")
+test "what has a meaning in hints may stand for its own kind, and a ligature for words" {
+  line = each(
+    "same 1 ۱",
+    "same U+0020 U+00A0",
+    "same U+003B ؛",
+    "same U+200F U+061C",
+    "same U+062C+0020+062C U+FDFB",
+  )
   expect refusal("{line};convention a") == "accepted"
 }
 

@@ -30,6 +30,17 @@ pub fn text_of(chars: [Char]) -> Text {
 // Hints are separated by Latin or Urdu semicolons.
 pub fn separates_hints(char: Char) -> Bool { char is ';' | '\u{61b}' }
 
+// Programs that edit right-to-left text put these around numbers, where nobody can see them. U+202E
+// isn't among them, since it shows digits in reverse.
+fn is_direction_mark(char: Char) -> Bool {
+  char is '\u{61c}' | '\u{200e}' | '\u{200f}' | '\u{202a}'..='\u{202d}' | '\u{2066}'..='\u{2069}'
+}
+
+fn is_padding(char: Char) -> Bool { char.is_space() or is_direction_mark(char) }
+
+// Returns the text without the spaces and direction marks at its ends.
+pub fn unpadded(text: Str) -> Str { unicode.trim_where(text, is_padding) }
+
 // A cell of hints is split, trimmed and searched for numbers as it's written. Returns true if that
 // goes the same way for a character as for its plain encoding.
 pub fn are_alike_in_hints(char: Char, plain: [Char]) -> Bool {
@@ -38,13 +49,14 @@ pub fn are_alike_in_hints(char: Char, plain: [Char]) -> Bool {
   if plain is [other] {
     return separates_hints(char) == separates_hints(other)
       and char.is_space() == other.is_space()
+      and is_direction_mark(char) == is_direction_mark(other)
       and unicode.digit_value(char) == unicode.digit_value(other)
   }
 
   has_separator = separates_hints(char) or plain.any(separates_hints)
-  has_outer_space = char.is_space() or plain[0].is_space() or plain[plain.size - 1].is_space()
+  has_padding = is_padding(char) or is_padding(plain[0]) or is_padding(plain[plain.size - 1])
   has_number = unicode.is_digit(char) or plain.all(unicode.is_digit)
-  not (has_separator or has_outer_space or has_number)
+  not (has_separator or has_padding or has_number)
 }
 
 pub fn is_number(word: Str) -> Bool {
