@@ -275,3 +275,45 @@ test "any text in the editor's files is counted or refused" (
     expect run_command(arguments).exit_code is 0 | 1 | 2
   })
 }
+
+// A piece of a hint, for conventions that say something about each of them.
+table HintPiece | text: Str {
+  one           | "1"
+  urdu_two      | "۲"
+  other_one     | "۱"
+  with_digit    | "⑴"
+  letter        | "ب"
+  vowel         | "\u{64e}"
+  pen_name      | "\u{614}"
+  space         | " "
+  comma         | "،"
+  minus         | "-"
+  direction     | "\u{200f}"
+}
+
+table Digits | lines: Str {
+  unknown    | "convention a"
+  ignored    | "ignore 1 ۲\nconvention a"
+  valued     | "convention b\nconvention a\nvalue 1 1\nvalue 0 ۲"
+}
+
+test "a hint with a digit is a number, has an unknown letter or is refused" (
+  before: List<HintPiece>,
+  after: List<HintPiece>,
+  digits: Digits,
+) with scenarios {
+  digit: HintPiece = each(:one, :urdu_two, :other_one, :with_digit)
+  hint = (before + [digit] + after).map(piece => piece.text).join("")
+  with_sample(() => {
+    ignored = "ignore U+0020 U+0614 U+200F ، - ( )"
+    write_file("conventions", "same 1 ۱\nsame (1) ⑴\n{ignored}\n{digits.lines}")
+    outcome = run_on("A,ب,2,{hint},")
+    is_number = labeled(outcome, "add").any(shown => shown.to_int() is not none)
+    if is_number or outcome.stderr.ends_with(" is too large\n") { return }
+    if digits is :unknown {
+      expect not labeled(outcome, "unknown letter").is_empty() and matches(outcome).is_empty()
+    } else {
+      expect outcome.exit_code == 2 and outcome.stderr.contains("isn't a whole number")
+    }
+  })
+}
