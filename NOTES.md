@@ -31,6 +31,8 @@
 - Any other mark is part of the letter before it, unless it's ignored. If that whole letter has no
   value it's unknown, and isn't counted as the bare letter.
 - An unknown letter in a hint prevents a match even if the convention wouldn't count that letter.
+- A hint that has a digit but isn't a whole number, such as `۴، ۵` or `-4`, never gives a total. Its
+  digits are unknown letters, and if the editor has ignored or valued one, the file is refused.
 - An equivalence is between one character and a plain encoding. A character can be declared once,
   and can't also be part of a plain encoding.
 - A digit can be equivalent only to the same digit, a space to a space, a direction mark to a

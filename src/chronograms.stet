@@ -14,7 +14,7 @@ pub data RecordedHint { sign: Sign, clue: Clue }
 pub data Chronogram { line: Int, title: Text, phrase: Verse, hints: List<RecordedHint>, year: u32 }
 
 // Every column is required, so that a misspelled heading can't silently drop the hints.
-pub fn read(text: Str) -> List<Chronogram> {
+pub fn read(text: Str, rules: Rules) -> List<Chronogram> {
   claim if succeeds {
     any sheet.read(source, _) returned rows {
       source == text
@@ -29,13 +29,13 @@ pub fn read(text: Str) -> List<Chronogram> {
     invariant chronograms.size == at
     invariant every done in 0..at { is_recorded_in(chronograms[done], rows[done]) }
 
-    chronograms.push(from_row(row))
+    chronograms.push(from_row(row, rules))
   }
 
   chronograms
 }
 
-fn from_row(row: sheet.Row) -> Chronogram {
+fn from_row(row: sheet.Row, rules: Rules) -> Chronogram {
   claim if succeeds { is_recorded_in(result, row) }
 
   if unpadded(row.cell("phrase")).is_empty() {
@@ -46,8 +46,8 @@ fn from_row(row: sheet.Row) -> Chronogram {
     line: row.line,
     title: row.cell("title"),
     phrase: Verse.read(row.cell("phrase")),
-    hints: read_hints(:add, row.cell("add"), row.line)
-      + read_hints(:subtract, row.cell("subtract"), row.line),
+    hints: read_hints(:add, row.cell("add"), row.line, rules)
+      + read_hints(:subtract, row.cell("subtract"), row.line, rules),
     year: read_number(unpadded(row.cell("year")), row.line),
   }
 }
@@ -58,7 +58,7 @@ fn split_hints(cell: Str) -> List<Text> {
     .filter(hint => not unpadded(hint).is_empty())
 }
 
-fn read_hints(sign: Sign, cell: Str, line: Int) -> List<RecordedHint> {
+fn read_hints(sign: Sign, cell: Str, line: Int, rules: Rules) -> List<RecordedHint> {
   claim if succeeds { are_hints_in(result, sign, split_hints(cell)) }
 
   texts = split_hints(cell)
@@ -69,13 +69,29 @@ fn read_hints(sign: Sign, cell: Str, line: Int) -> List<RecordedHint> {
     clue: Clue = if is_number(unpadded(hint)) {
       :number(read_number(unpadded(hint), line))
     } else {
-      :words(Verse.read(hint))
+      :words(read_words(hint, line, rules))
     }
 
     hints.push(RecordedHint { sign, clue })
   }
 
   hints
+}
+
+// Digits among a hint's words are normally unknown letters. If the editor has ignored or valued
+// them, nothing would show that a number had been miscounted.
+fn read_words(hint: Str, line: Int, rules: Rules) -> Verse {
+  claim if succeeds { result.written == hint }
+
+  words = Verse.read(hint)
+  if rules.has_known_digit(words.stripped) {
+    fail Mistake {
+      line,
+      message: "\"{hint}\" isn't a whole number, so its digits wouldn't count as one",
+    }
+  }
+
+  words
 }
 
 pub fn Chronogram.puzzle(self, rules: Rules) -> Puzzle {

@@ -4,9 +4,11 @@ import ./sample
 
 const header = "title,phrase,year,add,subtract\n"
 
+fn read_by_sample(text: Str) -> List<Chronogram> { read(text, sample.read_rules()) }
+
 test "a row becomes a puzzle, and its phrase is kept as it was written" {
-  [chronogram] =
-    read("{header}A, ب\u{64e}ا ,۱۲۷۳,\"ج; 12;\",د\u{61b}و\n") else panic("there's one row")
+  [chronogram] = read_by_sample("{header}A, ب\u{64e}ا ,۱۲۷۳,\"ج; 12;\",د\u{61b}و\n")
+    else panic("there's one row")
   expect chronogram.phrase.written == " ب\u{64e}ا "
   expect chronogram.puzzle(sample.read_rules()) == Puzzle {
     phrase: [['ب'], ['ا']],
@@ -20,13 +22,13 @@ test "a row becomes a puzzle, and its phrase is kept as it was written" {
   }
 }
 
-expect read(header).is_empty()
+expect read_by_sample(header).is_empty()
 
-expect read(
+expect read_by_sample(
   header + each("A, ,1,,", "A,ب,,,", "A,ب,1273 AH,,", "A,ب,1,99999999999,", "A,ب,\u{202e}12,,")
 ) fails Mistake { line: 2, .. }
 
-expect read("title,phrase,year,add,substract\n") fails Mistake { line: 1, .. }
+expect read_by_sample("title,phrase,year,add,substract\n") fails Mistake { line: 1, .. }
 
 // Returns a puzzle for each place that the text could have in a cell of hints.
 fn puzzles_hinting(text: Str, rules: Rules) -> List<Puzzle> {
@@ -36,7 +38,7 @@ fn puzzles_hinting(text: Str, rules: Rules) -> List<Puzzle> {
     for after in neighbors { rows.add("A,ب,1,{before}{text}{after},\n") }
   }
 
-  read(header + rows).map(chronogram => chronogram.puzzle(rules))
+  read(header + rows, rules).map(chronogram => chronogram.puzzle(rules))
 }
 
 test "an equivalence that's accepted holds anywhere in a cell of hints" {
@@ -89,13 +91,16 @@ test "numbers and blanks are read as they look" (
   start = before.map(padding => padding.text).join("")
   end = after.map(padding => padding.text).join("")
   padded = "{start}{number}{end}"
-  [chronogram] =
-    read("{header}A,ب,{padded},{start};{padded},{padded};{end}") else panic("there's one row")
+  [chronogram] = read_by_sample("{header}A,ب,{padded},{start};{padded},{padded};{end}")
+    else panic("there's one row")
   expect chronogram.year == number
   expect chronogram.hints == [
     RecordedHint { sign: :add, clue: :number(number) },
     RecordedHint { sign: :subtract, clue: :number(number) },
   ]
 
-  expect read("{header}A,{start}{end},1,,") fails Mistake { message: "the phrase is blank", .. }
+  expect read_by_sample("{header}A,{start}{end},1,,") fails Mistake {
+    message: "the phrase is blank",
+    ..,
+  }
 }

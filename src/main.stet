@@ -73,7 +73,7 @@ fn run(options: Options) -> Bool {
   declarations = read_file(options.conventions, text => Declarations.read(text))
   (rules, old_table) =
     read_file(options.letters, text => (Rules.read(text, declarations), OldTable.parse(text)))
-  records = read_file(options.chronograms, text => chronograms.read(text))
+  records = read_file(options.chronograms, text => chronograms.read(text, rules))
   print_reports(rules, old_table, records)
 }
 

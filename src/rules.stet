@@ -69,6 +69,14 @@ fn Rules.drop_ignored(self, letters: [Letter]) -> List<Letter> {
   letters.filter_map(letter => without_ignored(letter, @ignored))
 }
 
+// Returns true if a stripped text has a digit that's ignored, or that some convention values.
+pub fn Rules.has_known_digit(self, text: [Char]) -> Bool {
+  @encodings.letters(text).filter(letter => letter.any(unicode.is_digit)).any(letter => {
+    digit = without_ignored(letter, @ignored) else return true
+    @conventions.any(convention => convention.values.has(digit))
+  })
+}
+
 // Returns the characters that the text has for each of those letters.
 pub fn Rules.as_written(self, text: [Char]) -> List<List<Char>> {
   written = @encodings.as_written(text)

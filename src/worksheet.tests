@@ -17,7 +17,7 @@ const conventions = """
 
 fn worksheet_for(row: Str) -> List<Text> {
   rules = Rules.read(sample.letters, Declarations.read(conventions))
-  chronogram = chronograms.read("title,phrase,year,add,subtract\n{row}")[0]
+  chronogram = chronograms.read("title,phrase,year,add,subtract\n{row}", rules)[0]
   lines(chronogram, rules, Finding.of(chronogram, rules, OldTable.parse(sample.letters)))
 }
 
