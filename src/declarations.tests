@@ -94,3 +94,8 @@ test "malformed lines are refused" {
   expect refusal("convention a;value 1 la") == `2: "la" isn't one letter`
   expect refusal("convention a;hints half") == "2: hints can be whole, first_letter or ignored"
 }
+
+test "a comment ends at a lone carriage return" {
+  declarations = Declarations.read("convention a  # the usual way\rconvention b\r")
+  expect declarations.conventions.map(convention => convention.name) == ["a", "b"]
+}
