@@ -99,3 +99,27 @@ test "a comment ends at a lone carriage return" {
   declarations = Declarations.read("convention a  # the usual way\rconvention b\r")
   expect declarations.conventions.map(convention => convention.name) == ["a", "b"]
 }
+
+// The line breaks that Unicode makes mandatory.
+table Break           | text: Str {
+  lf                  | "\n"
+  crlf                | "\r\n"
+  cr                  | "\r"
+  vertical_tab        | "\u{b}"
+  form_feed           | "\u{c}"
+  next_line           | "\u{85}"
+  line_separator      | "\u{2028}"
+  paragraph_separator | "\u{2029}"
+}
+
+test "every line is read and numbered, however the lines end" (first: Break, rest: List<Break>) {
+  breaks = [first] + rest
+  var text = "", names = List<Text>()
+  for at, line_break in breaks {
+    text.add("convention c{at}  # a comment{line_break.text}")
+    names.push("c{at}")
+  }
+
+  expect Declarations.read(text).conventions.map(convention => convention.name) == names
+  expect refusal("{text}what").starts_with("{breaks.size + 1}: expected")
+}
