@@ -45,6 +45,7 @@
 - A cause is given even if its effects cancel out, as in "spelling convention 0".
 - Years are compared as they're recorded, with no conversion between calendars and no near misses.
 - A year, a value or a hint's number can be from 0 to 4,294,967,295. A blank phrase is refused.
+- A line of the conventions file ends at any of Unicode's line breaks, including a lone CR.
 - A CSV file needs all of its columns, and any others are skipped.
 - Characters that a terminal would act on, such as line breaks and direction marks, are shown as
   `<U+200F>`. Otherwise a phrase is printed exactly as it was recorded.

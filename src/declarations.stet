@@ -12,7 +12,7 @@ pub data Declarations { encodings: Encodings, ignored: Set<Char>, conventions: L
 
 pub fn Declarations.read(text: Str) -> Declarations {
   var declarations = Declarations { encodings: Encodings.new(), ignored: Set(), conventions: [] }
-  for index, line in text.trim_prefix("\u{feff}").lines() {
+  for index, line in split_lines(text.trim_prefix("\u{feff}")) {
     declarations.add_line(unicode.words(line.cut('#').0), index + 1)
   }
 
@@ -21,6 +21,15 @@ pub fn Declarations.read(text: Str) -> Declarations {
   }
 
   declarations
+}
+
+// Any line break has to end a comment, or the comment would hide the declarations after it.
+fn split_lines(text: Str) -> List<Text> {
+  unicode.split_where(text.replace("\r\n", "\n"), is_line_break).map(line => copy line)
+}
+
+fn is_line_break(char: Char) -> Bool {
+  char is '\n' | '\u{b}' | '\u{c}' | '\r' | '\u{85}' | '\u{2028}' | '\u{2029}'
 }
 
 fn Declarations.add_line(edit self, words: [Str], line: Int) {
