@@ -123,3 +123,21 @@ test "every line is read and numbered, however the lines end" (first: Break, res
   expect Declarations.read(text).conventions.map(convention => convention.name) == names
   expect refusal("{text}what").starts_with("{breaks.size + 1}: expected")
 }
+
+test "each convention is read as it's declared" (ways: List<(u32, HintReading)>, letters: u8) {
+  var text = "convention first\n"
+  var expected: List<Declared> = [Declared { name: "first", variants: Map() }]
+  for at, (value, hints) in ways {
+    var variants = Values()
+    text.add("convention c{at}\nhints {hints.name}\nvalue {value}")
+    for letter in "ابجدہوزحطی".char_list().first_items(1 + Int(letters) % 10) {
+      text.add(" {letter}")
+      variants[[letter]] = value
+    }
+
+    text.add("\n")
+    expected.push(Declared { name: "c{at}", variants, hints })
+  }
+
+  expect Declarations.read(text).conventions == expected
+}

@@ -74,6 +74,24 @@ test "each entry has its record as it was written, its sums and its verdict" wit
   })
 }
 
+test "every hint is listed and counted, even if it's repeated" (amounts: List<u8>) with scenarios {
+  hints = (amounts + amounts).map(amount => "{amount}") + ["جا"]
+  total = 2 * amounts.sum(amount => Int(amount)) + 4
+  with_sample(() => {
+    outcome = run_on("A,ب,{2 + total},{hints.join("؛")},")
+    expect labeled(outcome, "add") == hints
+    expect labeled(outcome, "match")[0] == "usual (old site 2, hints +{total})"
+  })
+}
+
+test "the old site's sum includes what its table gives to a mark" with scenarios {
+  with_sample(() => {
+    write_file("letters", sample.letters + "\u{654},1\n")
+    expect labeled(run_on("A,و\u{654},6,,"), "match")[0]
+      == "usual (old site 7, encoding accident -1)"
+  })
+}
+
 test "a match says why the old site missed it" with scenarios {
   with_sample(() => {
     expect labeled(run_on("A,باغ و بہار,1217,,"), "match")[0] == "usual (old site 1217)"

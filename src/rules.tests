@@ -56,3 +56,14 @@ test "any character that the editor hasn't declared is left to be counted" {
     expect rules.letters([char]) == [[char]]
   }
 }
+
+test "the table has the value of each of its rows" (values: List<u32>) {
+  var text = "letter,value\n", expected = Values()
+  for at, value in values {
+    letter = Char.of(u32(0x4e00 + at)) else panic("there are thousands of ideographs")
+    text.add("{letter},{value}\n")
+    expected[[letter]] = value
+  }
+
+  expect Rules.read(text, Declarations.read("convention a")).table_values == expected
+}

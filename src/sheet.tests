@@ -9,3 +9,14 @@ expect read(each("", "a,c\n"), ["b"]) fails Mistake {
 }
 
 expect read(each("a,b\n1\n", "a,b\n1,\"2\n"), ["a"]) fails Mistake { line: 2, .. }
+
+test "any cells that are written read back" (cells: List<(Text, Text)>) {
+  var writer = csv.Writer.for_programs(',')
+  writer.write_row(["a", "b"])
+  for (a, b) in cells { writer.write_row([a, "\r\n{b}"]) }
+  rows = read(writer.take_text(), ["b", "a"])
+  expect rows.map(row => (copy row.cell("a"), copy row.cell("b")))
+    == cells.map(((a, b)) => (a, "\r\n{b}"))
+}
+
+expect read("a,note,note\n", ["a"]) fails Mistake { line: 1, .. }

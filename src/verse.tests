@@ -47,3 +47,6 @@ test "an answer that strips any other mark is refused" {
     expect Verse.read("ا{mark}") fails AlteredText {}
   }
 }
+
+expect "\u{301}\u{614}\u{653}\u{654}\u{65f}\u{6e4}\u{8f0}".char_list().all(is_mark)
+expect not "ءاۓ\u{640}\u{674}\u{200c} ".char_list().any(is_mark)
