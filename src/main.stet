@@ -70,6 +70,13 @@ fn print_reports(rules: Rules, old_table: OldTable, records: [Chronogram]) -> Bo
 }
 
 fn run(options: Options) -> Bool {
+  // All the chronograms that were read are reported, and their verdict is the answer.
+  claim before print_reports(_, _, reported) {
+    any read_file<List<Chronogram>>(_, _) returned records { reported == records }
+  }
+
+  claim if succeeds { last print_reports returned verdict and result == verdict }
+
   declarations = read_file(options.conventions, text => Declarations.read(text))
   (rules, old_table) =
     read_file(options.letters, text => (Rules.read(text, declarations), OldTable.parse(text)))
