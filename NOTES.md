@@ -10,6 +10,15 @@
 - **May a letter be declared equivalent to a digit, as in `same ا ۱`?** It's refused, since a hint
   written with one would be a number, and with the other a word. Spaces, direction marks and
   semicolons are like that.
+- **Should a hint that has only ignored signs, such as `؟` or a ditto mark, prevent a match?** It
+  counts as 0, and a match says "hints 0". A phrase like that counts as 0 too. The alternative is to
+  refuse both, since the sign may stand for something that wasn't recorded.
+- **Is it an encoding accident if the old site counted only the base of a letter that the table
+  lacks?** It's taken to be. With `value 1 U+0627+0654`, the old site's 1 for the alif is explained as
+  "encoding accident -1, spelling convention +1". The alternative is to name spelling alone.
+- **Should two sequences be declarable as equivalent?** Only a single character can stand for a plain
+  encoding. So `اﷲ`, an alif typed before the ligature of Allah, counts as 67 under the sample, and
+  can't be made 66 without making `ﷲ` by itself 65.
 
 ## Rules that must always hold
 1. The poet's text is never altered to make a sum fit. Only vowel marks are left out of the count.
@@ -46,6 +55,6 @@
 - Years are compared as they're recorded, with no conversion between calendars and no near misses.
 - A year, a value or a hint's number can be from 0 to 4,294,967,295. A blank phrase is refused.
 - A line of the conventions file ends at any of Unicode's line breaks, including a lone CR.
-- A CSV file needs all of its columns, and any others are skipped.
+- A CSV file needs all of its columns, and any others are skipped. No two may have the same name.
 - Characters that a terminal would act on, such as line breaks and direction marks, are shown as
   `<U+200F>`. Otherwise a phrase is printed exactly as it was recorded.

@@ -62,17 +62,18 @@ is written as itself or as `U+0643`, and a sequence as itself or as `U+0627+0653
 ## How far it's checked
 **Proved,** for files that are accepted:
 - Each row of the chronograms file becomes one chronogram, with its phrase as it was written, its
-  year, and each hint that was found in its cells. Parsing the CSV, and splitting a cell into hints,
-  are only tested.
+  year, and each hint that was found in its cells. Parsing the CSV, splitting a cell into hints,
+  and skipping the spaces and direction marks around a number are only tested.
 - The letters of a phrase or a hint are exactly what was written, once the vowel marks are out,
   declared encodings are made plain, and ignored characters are left out. Nothing else is lost, added
   or moved, and a mark stays with the letter before it. Which characters are marks, vowel marks or
   digits is only tested, but a madd or a hamza (U+0653 to U+0655, U+065F) is never a vowel mark.
 - Writing a declared encoding for its plain one, anywhere in a phrase or in a hint's words, changes
   no convention's total and no match (src/equivalence.stet). That it can't change where a hint starts
-  and ends, or whether it's a number, is only tested.
+  and ends, or whether it's a number or is refused, is only tested.
 - The conventions that are tried are the ones that were read, each laid over the table. The matches
   are exactly those that have a value for every letter and whose total, with the hints, is the year.
+  Handing the rules from their reader to the count is only tested.
 - A convention has no total if it lacks a value for any letter of the phrase or a hint, and each such
   letter is in its list of unknown ones. So a written character that it doesn't know, and that isn't
   a vowel mark, declared or ignored, is in that list and prevents its match (src/unknowns.stet).
@@ -87,12 +88,13 @@ is written as itself or as `U+0643`, and a sequence as itself or as `U+0627+0653
 - The report has as many entries as there are chronograms, and a line is made for every match. The
   run counts as a success exactly when every chronogram has a match. The text that's printed, and
   turning that success into an exit code, are only tested.
+- Once counting has begun, the exit code is 0 or 1 only if the whole report was written.
 
 **Checked on every call:** that Python's stripping took out all twelve vowel marks (NOTES.md lists
 them) and changed nothing else, and that Python gave one old value for each letter. Otherwise the
 command stops.
 
-**Also only tested:** which files are accepted, reading the lines of the conventions file and the rows
-of the table, the old module and its sums, and the worksheet. Tests compare the command with an
-independent model, and the built program with the old module and with Python's Unicode normal forms.
-The old module's stripping is tried on every code point.
+**Also only tested:** which files are accepted, that a hint's digits count only as a whole number,
+reading the lines of the conventions file and the rows of the table, the old module and its sums, and
+the worksheet. Tests compare the command with an independent model, and the built program with the
+old module and with Python's Unicode normal forms. The old module's stripping is tried on every code point.
