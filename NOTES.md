@@ -1,21 +1,9 @@
 # Notes
 
 ## Open questions about the spec
-- **May conventions be mixed?** It's taken that they may not. Only the conventions that the editor
-  declares are tried, each as a whole, since enough mixing would make almost any year fit.
-- **What is a convention for adjustments?** The hints are recorded with each chronogram, and a
-  convention says how they're read: in full, by their first letters, or not at all.
-- **Does a letter that only some conventions value prevent every match?** It's taken to prevent a
-  match only under the conventions that have no value for it.
-- **May a letter be declared equivalent to a digit, as in `same ا ۱`?** It's refused, since a hint
-  written with one would be a number, and with the other a word. Spaces, direction marks and
-  semicolons are like that.
 - **Should a hint that has only ignored signs, such as `؟` or a ditto mark, prevent a match?** It
   counts as 0, and a match says "hints 0". A phrase like that counts as 0 too. The alternative is to
   refuse both, since the sign may stand for something that wasn't recorded.
-- **Is it an encoding accident if the old site counted only the base of a letter that the table
-  lacks?** It's taken to be. With `value 1 U+0627+0654`, the old site's 1 for the alif is explained as
-  "encoding accident -1, spelling convention +1". The alternative is to name spelling alone.
 - **Should two sequences be declarable as equivalent?** Only a single character can stand for a plain
   encoding. So `اﷲ`, an alif typed before the ligature of Allah, counts as 67 under the sample, and
   can't be made 66 without making `ﷲ` by itself 65.
@@ -29,6 +17,11 @@
    account for the whole gap between the old site's sum and the year.
 
 ## Other rules
+- Only the conventions that the editor declares are tried, each as a whole. They're never mixed,
+  since enough mixing would make almost any year fit.
+- A convention for adjustments says how the hints that are recorded with a chronogram are read: in
+  full, by their first letters, or not at all.
+- A letter rules out only the conventions that have no value for it.
 - No encodings are equivalent, and nothing but vowel marks is skipped, unless the editor says so.
   Even a space is an unknown letter until it's ignored.
 - Spaces and direction marks around a year or a hint's number are skipped, whether or not they're
@@ -44,13 +37,15 @@
   digits are unknown letters, and if the editor has ignored or valued one, the file is refused.
 - An equivalence is between one character and a plain encoding. A character can be declared once,
   and can't also be part of a plain encoding.
-- A digit can be equivalent only to the same digit, a space to a space, a direction mark to a
-  direction mark, and `;` to `؛`. A plain encoding of several characters can't be a number, hold a
-  semicolon, or start or end with a space or a direction mark.
+- A `same` line can't cross between letters, digits, spaces, direction marks and semicolons, and a
+  digit can be equivalent only to the same digit. A plain encoding of several characters can't be a
+  number, hold a semicolon, or start or end with a space or a direction mark.
 - The table, or one convention, is refused if it gives two values to a letter in any of its encodings,
   or gives one to an ignored character or to several letters at once, such as a declared ligature.
 - A letter that only a convention values is worth 0 by the table when a match is explained, so its
-  whole value is put down to spelling.
+  whole value is put down to spelling. That holds even if the old site counted its base, since the
+  share of spelling mustn't depend on how a letter was typed. So with `value 1 U+0627+0654`, the old
+  site's 1 for the alif is explained as "encoding accident -1, spelling convention +1".
 - A cause is given even if its effects cancel out, as in "spelling convention 0".
 - Years are compared as they're recorded, with no conversion between calendars and no near misses.
 - A year, a value or a hint's number can be from 0 to 4,294,967,295. A blank phrase is refused.
