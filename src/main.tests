@@ -146,6 +146,14 @@ test "a letter rules out only the conventions that don't know it" with scenarios
   })
 }
 
+test "the sample doesn't guess whether the ligature of Allah holds an alif" with scenarios {
+  with_sample(() => {
+    outcome = run_on(each("A,عبدا\u{fdf2},143,,", "A,الحمد\u{fdf2},149,,", "A,عطا\u{fdf2},146,,"))
+    expect matches(outcome).is_empty() and outcome.exit_code == 1
+    expect labeled(outcome, "unknown letter") == ["U+FDF2 \u{fdf2} rules out every convention"]
+  })
+}
+
 test "the phrase is printed as it was written, but can't forge a line" with scenarios {
   with_sample(() => {
     phrase = " خا\u{643}\u{650}\u{200c} ا\u{653}\u{fefb}"
