@@ -1,3 +1,4 @@
+import ./counting { Puzzle }
 import ./notation { Mistake }
 import ./sample
 
@@ -66,4 +67,28 @@ test "the table has the value of each of its rows" (values: List<u32>) {
   }
 
   expect Rules.read(text, Declarations.read("convention a")).table_values == expected
+}
+
+// Words with ligatures, in each way that they're typed, and what the poet's letters are worth.
+table Word       | typed: Str      | worth: Int {
+  lam_alif       | "\u{fefb}لہ"    | 66
+  final_lam_alif | "س\u{fefc}م"    | 131
+  lam_madd       | "ا\u{fef5}ن"    | 82
+  final_lam_madd | "ل\u{fef6}خرۃ"  | 866
+  allah          | "\u{fdf2}"      | 66
+  with_its_alif  | "عطا\u{fdf2}"   | 146
+  after_its_alif | "عبدا\u{fdf2}"  | 142
+  with_no_alif   | "الحمد\u{fdf2}" | 148
+  akbar          | "\u{fdf3}"      | 223
+  muhammad       | "\u{fdf4}"      | 92
+  rasul          | "\u{fdf6}"      | 296
+}
+
+test "the sample gives a word with a ligature its true total, or none" {
+  word = each(Word.all)
+  rules = sample.read_rules()
+  phrase = rules.letters(word.typed.char_list())
+  if rules.conventions[0].total(Puzzle { phrase, hints: [], year: 1 }) is some(total) {
+    expect total == word.worth
+  }
 }
