@@ -4,9 +4,6 @@
 - **Should a hint that has only ignored signs, such as `؟` or a ditto mark, prevent a match?** It
   counts as 0, and a match says "hints 0". A phrase like that counts as 0 too. The alternative is to
   refuse both, since the sign may stand for something that wasn't recorded.
-- **Should two sequences be declarable as equivalent?** Only a single character can stand for a plain
-  encoding. So `اﷲ`, an alif typed before the ligature of Allah, counts as 67 under the sample, and
-  can't be made 66 without making `ﷲ` by itself 65.
 
 ## Rules that must always hold
 1. The poet's text is never altered to make a sum fit. Only vowel marks are left out of the count.
@@ -35,8 +32,8 @@
 - An unknown letter in a hint prevents a match even if the convention wouldn't count that letter.
 - A hint that has a digit but isn't a whole number, such as `۴، ۵` or `-4`, never gives a total. Its
   digits are unknown letters, and if the editor has ignored or valued one, the file is refused.
-- An equivalence is between one character and a plain encoding. A character can be declared once,
-  and can't also be part of a plain encoding.
+- An equivalence is between one character and a plain encoding, and never between two sequences. A
+  character can be declared once, and can't also be part of a plain encoding.
 - A `same` line can't cross between letters, digits, spaces, direction marks and semicolons, and a
   digit can be equivalent only to the same digit. A plain encoding of several characters can't be a
   number, hold a semicolon, or start or end with a space or a direction mark.

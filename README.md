@@ -59,6 +59,11 @@ is written as itself or as `U+0643`, and a sequence as itself or as `U+0627+0653
 | `value NUMBER LETTER...` | In this convention, these letters have this value. |
 | `hints READING` | This convention reads hints `whole` (the default), by their `first_letter`, or has them `ignored`. A hint that's a number counts in full unless it's ignored. |
 
+The ligature of Allah, ﷲ (U+FDF2), holds an alif in عطاﷲ but not in عبداﷲ, and the text can't settle
+which. So the sample leaves it as an unknown letter, and offers two `same` lines in a comment: with
+the alif (66) and without it (65). One reading holds for a whole run, so an archive that uses both
+needs those words spelled out.
+
 ## How far it's checked
 **Proved,** for files that are accepted:
 - Each row of the chronograms file becomes one chronogram, with its phrase as it was written, its

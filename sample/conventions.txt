@@ -17,7 +17,11 @@ same U+06C1+0654 U+06C2 U+06C0
 # Ligatures, as in text that was copied from a PDF.
 same U+0644+0627 U+FEFB U+FEFC
 same U+0644+0627+0653 U+FEF5 U+FEF6
-same U+0627+0644+0644+06C1 U+FDF2
+
+# The ligature of Allah holds an alif in some words and not in others, so it's left as an unknown
+# letter. If the whole archive uses it in one way, take the first # off one of these lines.
+# same U+0627+0644+0644+06C1 U+FDF2  # with the alif (66)
+# same U+0644+0644+06C1 U+FDF2       # without it (65)
 
 ignore U+0020 U+00A0 U+000A U+000D         # spaces and line breaks
 ignore U+0640 U+200C U+200D U+200E U+200F  # kashida, joiners and direction marks

@@ -154,6 +154,40 @@ test "the sample doesn't guess whether the ligature of Allah holds an alif" with
   })
 }
 
+test "the sample offers both readings of that ligature" with scenarios {
+  (start, rows) = each(
+    ("same U+0627+0644", "A,\u{fdf2},66,,\nB,عطا\u{fdf2},146,,"),
+    ("same U+0644+0644", "A,\u{fdf2},65,,\nB,عبدا\u{fdf2},142,,\nC,الحمد\u{fdf2},148,,"),
+  )
+  with_sample(() => {
+    write_file("conventions", sample.conventions.replace("# {start}", start))
+    expect run_on(rows).exit_code == 0
+  })
+}
+
+test "a ligature has one row if it's unknown, or else one for each letter" with scenarios {
+  with_sample(() => {
+    write_file("conventions", "convention usual")
+    expect run_on("A,عبدا\u{fdf2},143,,").stdout.lines()[8..13] == [
+      "                   0      ?      ?  unknown  U+FDF2 \u{fdf2}",
+      "    total         77      ?      ?",
+      "    off by       -66      ?      ?",
+      "  unknown letter: U+FDF2 \u{fdf2} rules out every convention",
+      "  no convention yields 143",
+    ]
+
+    write_file("conventions", "same U+0644+0644+06C1 U+FDF2\nconvention usual")
+    expect run_on("A,عبدا\u{fdf2},142,,").stdout.lines()[8..14] == [
+      "                   0     30     30  encoding  U+FDF2 \u{fdf2}",
+      "                   0     30     30  encoding  (in the ligature) ل",
+      "                   0      5      5  encoding  (in the ligature) ہ",
+      "    total         77    142    142",
+      "    off by       -65      0      0",
+      "  match: usual (old site 77, encoding accident +65)",
+    ]
+  })
+}
+
 test "the phrase is printed as it was written, but can't forge a line" with scenarios {
   with_sample(() => {
     phrase = " خا\u{643}\u{650}\u{200c} ا\u{653}\u{fefb}"

@@ -73,8 +73,8 @@ class Command(unittest.TestCase):
             self.assertEqual([row[1:] for row in recoded], [row[1:] for row in counted])
 
     def test_every_arabic_character_that_the_sample_lacks_is_reported(self):
-        # The conventions file names a character as itself, or by its code point.
-        conventions = (SAMPLE / "conventions.txt").read_text(encoding="utf-8")
+        # The conventions file names a character as itself, or by its code point. Comments don't count.
+        conventions = re.sub("#.*", "", (SAMPLE / "conventions.txt").read_text(encoding="utf-8"))
         codes = [*range(0x600, 0x700), *range(0x750, 0x780), *range(0x8A0, 0x900), *range(0xFB50, 0xFF00)]
         unknown = [
             chr(code)
