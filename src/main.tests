@@ -221,6 +221,33 @@ test "a hint's digits can't be lost to a line that ignores them or values them" 
   })
 }
 
+test "a hint with no letters is refused, however hints are read" with scenarios {
+  (cells, hint) = each(("؟,", "؟"), (`,"ب؛ """`, `"`), ("\u{64e},", "\u{64e}"))
+  reading = each("whole", "first_letter", "ignored")
+  with_sample(() => {
+    write_file("conventions", "ignore U+0020 U+061F U+0022\nconvention a\nhints {reading}")
+    expect run_on("Good,باغ,1003,,\nSign,باغ,1003,{cells}")
+      == refused("records:3: the hint \"{hint}\" has no letters, and isn't a whole number")
+  })
+}
+
+test "a phrase with no letters is refused" with scenarios {
+  with_sample(() => {
+    expect run_on("A,\u{64e} ؟,1003,1003,") == refused("records:2: the phrase has no letters")
+    expect run_on("A, ,1003,1003,") == refused("records:2: the phrase is blank")
+  })
+}
+
+test "real zeros, blank hints and unknown signs aren't refused" with scenarios {
+  with_sample(() => {
+    zeros = run_on("A,باغ,1001,0; ;ء,ب؟")
+    expect labeled(zeros, "add") == ["0", "ء"] and zeros.exit_code == 0
+    expect labeled(zeros, "match")[0] == "usual (old site 1003, hints -2)"
+    expect matches(run_on("A,ء,0,,"))[0] == "usual"
+    expect labeled(run_on("A,?,0,?,"), "unknown letter") == ["U+003F ? rules out every convention"]
+  })
+}
+
 test "a stripper that changes letters stops the command" with scenarios {
   with_sample(() => {
     OldSite.strip_marks.answer_next("x")
