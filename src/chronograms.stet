@@ -23,6 +23,10 @@ pub fn read(text: Str, rules: Rules) -> List<Chronogram> {
     }
   }
 
+  claim if succeeds {
+    every chronogram in result { has_letters_throughout(chronogram, rules) }
+  }
+
   rows = sheet.read(text, ["title", "phrase", "year", "add", "subtract"])
   var chronograms = List<Chronogram>()
   for at, row in rows {
@@ -134,6 +138,16 @@ spec fn are_hints_in(hints: [RecordedHint], sign: Sign, texts: [Text]) -> Bool {
       :number(number) => spells_number(unpadded(texts[at]), number)
       :words(verse) => verse.written == texts[at] and not is_number(unpadded(texts[at]))
     }
+  }
+}
+
+spec fn has_letters_throughout(chronogram: Chronogram, rules: Rules) -> Bool {
+  rules.has_letters(chronogram.phrase) and all_words_have_letters(chronogram.hints, rules)
+}
+
+spec fn all_words_have_letters(hints: [RecordedHint], rules: Rules) -> Bool {
+  every hint in hints {
+    if hint.clue is :words(verse) { rules.has_letters(verse) }
   }
 }
 

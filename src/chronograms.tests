@@ -104,3 +104,42 @@ test "numbers and blanks are read as they look" (
     ..,
   }
 }
+
+const sign_conventions = """
+  same ؟ ?
+  same ... U+2026
+  same ب. x
+  same U+0614 ^
+  same U+0654 U+0674
+  ignore ؟ . U+0614
+  convention a
+  """
+
+// A part of a phrase or a hint, in two encodings that `sign_conventions` makes equivalent.
+table Part | plain: Str | declared: Str | has_letter: Bool {
+  query    | "؟"        | "?"           | false
+  ellipsis | "..."      | "\u{2026}"    | false
+  pen_name | "\u{614}"  | "^"           | false
+  vowel    | "\u{64e}"  | "\u{64e}"     | false
+  initial  | "ب."       | "x"           | true
+  hamza    | "\u{654}"  | "\u{674}"     | true
+}
+
+test "words are refused just if they have no letters, in either encoding" {
+  parts = [each(Part.all), each(Part.all)]
+  rules = Rules.read("letter,value\nب,0\n", Declarations.read(sign_conventions))
+  for words in [parts.map(part => part.plain).join(""), parts.map(part => part.declared).join("")] {
+    for row in ["A,{words},1,,", "A,ب,1,{words},", "A,ب,1,,1;{words};ب"] {
+      if parts.any(part => part.has_letter) {
+        expect read(header + row, rules).size == 1
+      } else {
+        expect refusal(row, rules).contains("no letters")
+      }
+    }
+  }
+}
+
+fn refusal(row: Str, rules: Rules) -> Text {
+  _ = read(header + row, rules) catch Mistake(mistake) { return mistake.message }
+  "accepted"
+}

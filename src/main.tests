@@ -292,6 +292,10 @@ table spelled(way: Way, piece: Piece) -> Int {
   _           | _                      => 0
 }
 
+fn is_only_gaps(pieces: [Piece]) -> Bool {
+  not pieces.is_empty() and pieces.all(piece => piece is :gap)
+}
+
 fn model_hint(way: Way, hint: [Piece]) -> Int {
   if way != :hint_head { return hint.sum(piece => piece.by_table) }
   first = hint.first_where(piece => piece != :gap) else return 0
@@ -343,6 +347,12 @@ test "the command agrees with the model" (
 
   with_sample(() => {
     outcome = run_on("A,{phrase.map(piece => piece.text).join("")},{year},{hint_cells}")
+    if is_only_gaps(phrase) or is_only_gaps(hint) {
+      expect outcome.exit_code == 2 and outcome.stdout.is_empty()
+      expect outcome.stderr.contains("records:2: ") and outcome.stderr.contains("no letters")
+      return
+    }
+
     expect labeled(outcome, "match") == expected
     expect labeled(outcome, "unknown letter").is_empty() == not has_unknown
     expect outcome.exit_code == if expected.is_empty() { 1 } else { 0 }

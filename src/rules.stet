@@ -103,6 +103,10 @@ pub spec fn Rules.plain_form(self, verse: Verse) -> [Char] {
   @encodings.plain_text(without_vowel_marks(verse.written.char_list()))
 }
 
+pub spec fn Rules.has_letters(self, verse: Verse) -> Bool {
+  any char in @plain_form(verse) { not @ignored.has(char) }
+}
+
 pub spec fn Rules.are_letters_of(self, letters: [Letter], verse: Verse) -> Bool {
   letters == @counted(letters_in(@plain_form(verse)))
     and @unignored(letters.flat_map(letter => letter)) == @unignored(@plain_form(verse))
