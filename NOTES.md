@@ -1,17 +1,17 @@
 # Notes
 
 ## Open questions about the spec
-- **Should a hint that has only ignored signs, such as `؟` or a ditto mark, prevent a match?** It
-  counts as 0, and a match says "hints 0". A phrase like that counts as 0 too. The alternative is to
-  refuse both, since the sign may stand for something that wasn't recorded.
+None.
 
 ## Rules that must always hold
 1. The poet's text is never altered to make a sum fit. Only vowel marks are left out of the count.
-2. Encodings that the editor declares equivalent have the same value, wherever they stand.
+2. Encodings that the editor declares equivalent have the same value, wherever they stand. They get
+   the same totals and matches, and are refused alike.
 3. An unknown letter is reported and prevents a match. It never passes for zero.
 4. Every convention that yields the recorded year is shown, and no other is shown as a match.
 5. An encoding accident is never blamed on the poet's spelling, and the causes that are given
    account for the whole gap between the old site's sum and the year.
+6. No match rests on a phrase, or a hint of words, that has no letters.
 
 ## Other rules
 - Only the conventions that the editor declares are tried, each as a whole. They're never mixed,
@@ -30,6 +30,8 @@
 - Any other mark is part of the letter before it, unless it's ignored. If that whole letter has no
   value it's unknown, and isn't counted as the bare letter.
 - An unknown letter in a hint prevents a match even if the convention wouldn't count that letter.
+- A hint with no letters is refused even if no convention counts hints. A letter that's worth 0 or
+  is unknown is still a letter, and a blank hint is skipped.
 - A hint that has a digit but isn't a whole number, such as `۴، ۵` or `-4`, never gives a total. Its
   digits are unknown letters, and if the editor has ignored or valued one, the file is refused.
 - An equivalence is between one character and a plain encoding, and never between two sequences. A

@@ -47,6 +47,8 @@ All three are UTF-8. Numbers are whole, and may be in Urdu digits.
 
 **The chronograms** are CSV with the columns `title`, `phrase`, `year`, `add` and `subtract`. The
 last two hold the hints, if any. Each is words or a number, with `;` or `؛` between them.
+The file is refused if a phrase, or a hint that's neither blank nor a number, has no letters once
+vowel marks and ignored characters are out, as with a lone `؟` or a ditto mark under the sample.
 
 **The conventions file** has `same` lines, then `ignore` lines, and then the conventions. A character
 is written as itself or as `U+0643`, and a sequence as itself or as `U+0627+0653`. `#` starts a comment.
@@ -74,8 +76,11 @@ needs those words spelled out.
   or moved, and a mark stays with the letter before it. Which characters are marks, vowel marks or
   digits is only tested, but a madd or a hamza (U+0653 to U+0655, U+065F) is never a vowel mark.
 - Writing a declared encoding for its plain one, anywhere in a phrase or in a hint's words, changes
-  no convention's total and no match (src/equivalence.stet). That it can't change where a hint starts
-  and ends, or whether it's a number or is refused, is only tested.
+  no convention's total and no match, nor whether that text has letters (src/equivalence.stet). That
+  it can't change where a hint starts and ends, or whether it's blank, is a number or is refused for
+  its digits, is only tested.
+- Every phrase, and every hint of words, that's counted has a letter, so no match rests on one that
+  has none. The message and the exit code of that refusal are only tested.
 - The conventions that are tried are the ones that were read, each laid over the table. The matches
   are exactly those that have a value for every letter and whose total, with the hints, is the year.
   Handing the rules from their reader to the count is only tested.

@@ -32,6 +32,7 @@ pub fn read(text: Str, rules: Rules) -> List<Chronogram> {
   for at, row in rows {
     invariant chronograms.size == at
     invariant every done in 0..at { is_recorded_in(chronograms[done], rows[done]) }
+    invariant every chronogram in chronograms { has_letters_throughout(chronogram, rules) }
 
     chronograms.push(from_row(row, rules))
   }
@@ -40,20 +41,27 @@ pub fn read(text: Str, rules: Rules) -> List<Chronogram> {
 }
 
 fn from_row(row: sheet.Row, rules: Rules) -> Chronogram {
-  claim if succeeds { is_recorded_in(result, row) }
-
-  if unpadded(row.cell("phrase")).is_empty() {
-    fail Mistake { line: row.line, message: "the phrase is blank" }
+  claim if succeeds {
+    is_recorded_in(result, row) and has_letters_throughout(result, rules)
   }
 
   Chronogram {
     line: row.line,
     title: row.cell("title"),
-    phrase: Verse.read(row.cell("phrase")),
+    phrase: read_phrase(row.cell("phrase"), row.line, rules),
     hints: read_hints(:add, row.cell("add"), row.line, rules)
       + read_hints(:subtract, row.cell("subtract"), row.line, rules),
     year: read_number(unpadded(row.cell("year")), row.line),
   }
+}
+
+fn read_phrase(cell: Str, line: Int, rules: Rules) -> Verse {
+  claim if succeeds { result.written == cell and rules.has_letters(result) }
+
+  if unpadded(cell).is_empty() { fail Mistake { line, message: "the phrase is blank" } }
+  phrase = Verse.read(cell)
+  if rules.lacks_letters(phrase) { fail Mistake { line, message: "the phrase has no letters" } }
+  phrase
 }
 
 fn split_hints(cell: Str) -> List<Text> {
@@ -64,11 +72,12 @@ fn split_hints(cell: Str) -> List<Text> {
 
 fn read_hints(sign: Sign, cell: Str, line: Int, rules: Rules) -> List<RecordedHint> {
   claim if succeeds { are_hints_in(result, sign, split_hints(cell)) }
+  claim if succeeds { all_words_have_letters(result, rules) }
 
   texts = split_hints(cell)
   var hints = List<RecordedHint>()
   for at, hint in texts {
-    invariant are_hints_in(hints, sign, texts[..at])
+    invariant are_hints_in(hints, sign, texts[..at]) and all_words_have_letters(hints, rules)
 
     clue: Clue = if is_number(unpadded(hint)) {
       :number(read_number(unpadded(hint), line))
@@ -85,9 +94,13 @@ fn read_hints(sign: Sign, cell: Str, line: Int, rules: Rules) -> List<RecordedHi
 // Digits among a hint's words are normally unknown letters. If the editor has ignored or valued
 // them, nothing would show that a number had been miscounted.
 fn read_words(hint: Str, line: Int, rules: Rules) -> Verse {
-  claim if succeeds { result.written == hint }
+  claim if succeeds { result.written == hint and rules.has_letters(result) }
 
   words = Verse.read(hint)
+  if rules.lacks_letters(words) {
+    fail Mistake { line, message: "the hint \"{hint}\" has no letters, and isn't a whole number" }
+  }
+
   if rules.has_known_digit(words.stripped) {
     fail Mistake {
       line,
@@ -141,7 +154,7 @@ spec fn are_hints_in(hints: [RecordedHint], sign: Sign, texts: [Text]) -> Bool {
   }
 }
 
-spec fn has_letters_throughout(chronogram: Chronogram, rules: Rules) -> Bool {
+pub spec fn has_letters_throughout(chronogram: Chronogram, rules: Rules) -> Bool {
   rules.has_letters(chronogram.phrase) and all_words_have_letters(chronogram.hints, rules)
 }
 

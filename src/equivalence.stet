@@ -27,6 +27,12 @@ pub proof fn equivalents_have_one_plain_form(
   plain_is_unchanged(rules.encodings, plain)
 }
 
+pub proof fn equivalents_lack_letters_alike(rules: Rules, one: Verse, other: Verse) {
+  require rules.plain_form(one) == rules.plain_form(other)
+
+  claim rules.lacks_letters(one) == rules.lacks_letters(other)
+}
+
 pub proof fn equivalents_count_the_same(rules: Rules, one: Chronogram, other: Chronogram) {
   require have_one_plain_form(rules, one, other)
 

@@ -5,7 +5,7 @@ import cli
 import glue
 import io
 import system
-import ./chronograms { Chronogram }
+import ./chronograms { Chronogram, has_letters_throughout }
 import ./counting { Puzzle, yields_year }
 import ./declarations { Declarations }
 import ./findings { Finding }
@@ -73,6 +73,11 @@ fn run(options: Options) -> Bool {
   // All the chronograms that were read are reported, and their verdict is the answer.
   claim before print_reports(_, _, reported) {
     any read_file<List<Chronogram>>(_, _) returned records { reported == records }
+  }
+
+  // Nothing is counted, under the rules that count it, whose phrase or words have no letters.
+  claim before print_reports(counted_by, _, reported) {
+    every chronogram in reported { has_letters_throughout(chronogram, counted_by) }
   }
 
   claim if succeeds { last print_reports returned verdict and result == verdict }

@@ -213,11 +213,18 @@ test "a mistake in any file is located, and nothing is counted" with scenarios {
 
 test "a hint's digits can't be lost to a line that ignores them or values them" with scenarios {
   with_sample(() => {
-    digits = each("ignore ۱ ۲\nconvention a", "convention a\nvalue 0 ۱ ۲")
+    (digits, message) = each(
+      ("ignore ۱ ۲\nconvention a", `the hint "۱۲۔" has no letters, and isn't a whole number`),
+      (
+        "convention a\nvalue 0 ۱ ۲",
+        `"۱۲۔" isn't a whole number, so its digits wouldn't count as one`,
+      ),
+    )
     write_file("conventions", "ignore U+0020 ۔\n{digits}")
     expect matches(run_on("A,رستخیز ۱۲,1265,,۱۲")) == ["a"]
-    expect run_on("A,رستخیز,1277,,۱۲۔")
-      == refused(`records:2: "۱۲۔" isn't a whole number, so its digits wouldn't count as one`)
+    expect run_on("A,رستخیز,1277,,۱۲۔") == refused("records:2: {message}")
+    expect run_on("A,رستخیز,1273,,جا۱۲")
+      == refused(`records:2: "جا۱۲" isn't a whole number, so its digits wouldn't count as one`)
   })
 }
 

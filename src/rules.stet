@@ -69,6 +69,13 @@ fn Rules.drop_ignored(self, letters: [Letter]) -> List<Letter> {
   letters.filter_map(letter => without_ignored(letter, @ignored))
 }
 
+// A text with no letters, such as a ditto mark, stands for something that wasn't recorded.
+pub fn Rules.lacks_letters(self, verse: Verse) -> Bool {
+  claim result == not @has_letters(verse)
+
+  @letters(verse.stripped).is_empty()
+}
+
 // Returns true if a stripped text has a digit that's ignored, or that some convention values.
 pub fn Rules.has_known_digit(self, text: [Char]) -> Bool {
   @encodings.letters(text).filter(letter => letter.any(unicode.is_digit)).any(letter => {
