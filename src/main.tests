@@ -74,6 +74,35 @@ test "each entry has its record as it was written, its sums and its verdict" wit
   })
 }
 
+test "an Urdu name is followed by a left-to-right mark, in the heading alone" with scenarios {
+  with_sample(() => {
+    write_file("conventions", "convention عام\nconvention خاص\nvalue 2 ا\nconvention tables\n")
+    expect run_on("Garden,باغ,1004,,").stdout.lines() == [
+      "Line 2: Garden",
+      "  phrase: باغ",
+      "  year: 1004",
+      "            old site  table   عام\u{200e}   خاص\u{200e}  tables",
+      "    phrase         2      2     2     2       2            U+0628 ب",
+      "                   1      1     1     2       1  spelling  U+0627 ا",
+      "                1000   1000  1000  1000    1000            U+063A غ",
+      "    total       1003   1003  1003  1004    1003",
+      "    off by        -1     -1    -1     0      -1",
+      "  match: خاص (old site 1003, spelling convention +1)",
+      "",
+      "1 of 1 chronogram matched.",
+    ]
+  })
+}
+
+test "a direction mark in a convention's name is spelled out in the heading too" with scenarios {
+  with_sample(() => {
+    write_file("conventions", "convention a\nconvention a\u{200e}")
+    outcome = run_on("A,ب,2,,")
+    expect outcome.stdout.lines()[3] == "            old site  table  a  a<U+200E>\u{200e}"
+    expect matches(outcome) == ["a", "a<U+200E>"]
+  })
+}
+
 test "every hint is listed and counted, even if it's repeated" (amounts: List<u8>) with scenarios {
   hints = (amounts + amounts).map(amount => "{amount}") + ["جا"]
   total = 2 * amounts.sum(amount => Int(amount)) + 4
