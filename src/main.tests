@@ -1,3 +1,4 @@
+import unicode
 import server/scenarios { CommandResult, run_command, write_file }
 import ./old_site { OldSite }
 import ./sample
@@ -448,5 +449,79 @@ test "a hint with a digit is a number, has an unknown letter or is refused" (
     } else {
       expect outcome.exit_code == 2 and outcome.stderr.contains("isn't a whole number")
     }
+  })
+}
+
+// ## Conventions with any names
+
+table NamePart  | text: Str  | shown: Str {
+  latin         | "table"    | "table"
+  digit         | "1"        | "1"
+  bracket       | "("        | "("
+  urdu          | "عام"      | "عام"
+  arabic_digit  | "\u{662}"  | "\u{662}"
+  hebrew        | "\u{5d0}"  | "\u{5d0}"
+  wide          | "\u{4e00}" | "\u{4e00}"
+  vowel         | "\u{64e}"  | "\u{64e}"
+  left_to_right | "\u{200e}" | "<U+200E>"
+  right_to_left | "\u{200f}" | "<U+200F>"
+  override      | "\u{202e}" | "<U+202E>"
+  isolate       | "\u{2067}" | "<U+2067>"
+  escape        | "\u{1b}"   | "<U+001B>"
+}
+
+// Returns true if a space follows text that may run right to left. Only then can a display join two
+// cells of a line that starts in Latin letters, and swap them.
+fn may_be_reordered(line: Str) -> Bool {
+  var may_run_leftward = false
+  for char in line.chars {
+    if char == ' ' and may_run_leftward { return true }
+    if Int(char) > 127 { may_run_leftward = true }
+    if char is 'a'..='z' | 'A'..='Z' | '\u{200e}' { may_run_leftward = false }
+  }
+
+  false
+}
+
+// Returns the column of the screen at which each of a line's words ends.
+fn word_ends(line: Str) -> List<Int> {
+  var ends = List<Int>(), column = 0
+  for word in line.split(' ') {
+    column += unicode.display_width(word)
+    if not word.is_empty() { ends.push(column) }
+    column += 1
+  }
+
+  ends
+}
+
+test "each column stands under its own name" (drawn: List<(NamePart, NamePart)>) with scenarios {
+  var shown_by_name = Map<Text, Text>()
+  for (first, second) in drawn {
+    shown_by_name[first.text + second.text] = first.shown + second.shown
+  }
+
+  shown_by_name["a"] = "a"
+
+  with_sample(() => {
+    write_file("conventions", shown_by_name.map((name, _) => "convention {name}\n").join(""))
+    lines = run_on("A,غ,1000,,").stdout.lines().map(line => copy line)
+    (heading, totals) = (lines[3], lines[5])
+    expect not may_be_reordered(heading)
+    expect heading.replace("\u{200e}", "").words().map(word => copy word)[3..]
+      == shown_by_name.values()
+    expect word_ends(heading)[1..] == word_ends(totals)[1..]
+  })
+}
+
+test "nothing from the editor's files can act on a terminal" with scenarios {
+  part = each(NamePart.all)
+  text = "ب{part.text}ب"
+  with_sample(() => {
+    write_file("conventions", "convention {text}\nconvention {text}2\nvalue 1 x")
+    outcome = run_on("{text},{text},1,{text},{text}\nB,x,1,,")
+    expect matches(outcome) == ["ب{part.shown}ب2"]
+    expect outcome.stdout.char_list().filter(char => char != '\n' and char.is_unsafe_to_print())
+      == "\u{200e}".repeat(4).char_list()  // There are two headings, with two names in each.
   })
 }
