@@ -12,6 +12,7 @@ None.
 5. An encoding accident is never blamed on the poet's spelling, and the causes that are given
    account for the whole gap between the old site's sum and the year.
 6. No match rests on a phrase, or a hint of words, that has no letters.
+7. Each column of the worksheet stands under its own name.
 
 ## Other rules
 - Only the conventions that the editor declares are tried, each as a whole. They're never mixed,
@@ -52,3 +53,5 @@ None.
 - A CSV file needs all of its columns, and any others are skipped. No two may have the same name.
 - Characters that a terminal would act on, such as line breaks and direction marks, are shown as
   `<U+200F>`. Otherwise a phrase is printed exactly as it was recorded.
+- In the worksheet's heading alone, one real U+200E follows each name that has a character outside
+  ASCII, even if that character is spelled out. It takes no width.

@@ -9,16 +9,16 @@ import ./rules { Rules }
 import ./worksheet
 
 pub fn describe(chronogram: Chronogram, rules: Rules, finding: Finding) -> Text {
-  entry_lines(chronogram, rules, finding).map(line => printable(line) + "\n").join("")
+  entry_lines(chronogram, rules, finding).map(line => line + "\n").join("")
 }
 
 fn entry_lines(chronogram: Chronogram, rules: Rules, finding: Finding) -> List<Text> {
-  claim every found in finding.matches { result.has(match_line(found)) }
+  claim every found in finding.matches { result.has(printable(match_line(found))) }
 
-  var lines = heading(chronogram)
+  var lines = heading(chronogram).map(line => printable(line))
   for line in worksheet.lines(chronogram, rules, finding) { lines.push("    {line}") }
-  lines.append(unknown_letters(rules.conventions, finding.puzzle))
-  for found in finding.matches { lines.push(match_line(found)) }
+  lines.append(unknown_letters(rules.conventions, finding.puzzle).map(line => printable(line)))
+  for found in finding.matches { lines.push(printable(match_line(found))) }
   if finding.matches.is_empty() { lines.push("  no convention yields {chronogram.year}") }
   lines
 }

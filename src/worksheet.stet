@@ -12,6 +12,7 @@ import ./rules { Rules }
 
 const unknown = "?"
 const not_counted = "."
+const left_to_right_mark = "\u{200e}"
 
 type Row {
   label: Text,
@@ -21,16 +22,35 @@ type Row {
   written: Text = "",
 }
 
+// The lines are ready to print. `printable` would spell out the marks that the heading needs.
 pub fn lines(chronogram: Chronogram, rules: Rules, finding: Finding) -> List<Text> {
   columns = [Convention { name: "table", values: rules.table_values }] + rules.conventions
-  var rows = [Row { label: "", old_site: "old site", cells: columns.map(column => column.name) }]
+  names = columns.map(column => printable(column.name))
+  var rows = [Row { label: "", old_site: "old site", cells: names }]
     + phrase_rows(chronogram, rules, columns, finding)
   for hint in chronogram.hints { rows.append(hint_rows(hint, rules, columns)) }
   rows.append(total_rows(columns, finding))
 
   alignments = [unicode.Align.left] + List.filled(columns.size + 1, unicode.Align.right)
   cells = rows.map(row => [row.label, row.old_site] + row.cells + [row.note, row.written])
-  unicode.format_table(cells, alignments).lines().map(line => copy line)
+  var aligned = unicode.format_table(cells, alignments).lines().map(line => copy line)
+  aligned[0] = keep_names_in_order(aligned[0], columns)
+  aligned
+}
+
+// A display would swap two right-to-left names unless a left-to-right mark stood between them. The
+// marks go in after the layout, since `format_table` drops them.
+fn keep_names_in_order(heading: Str, columns: [Convention]) -> Text {
+  var marked = "", rest = heading
+  for column in columns {
+    name = printable(column.name)
+    (before, some(after)) = rest.cut_text(name) else panic("the heading has every name")
+    marked.add("{before}{name}")
+    if not column.name.bytes.is_ascii() { marked.add(left_to_right_mark) }
+    rest = after
+  }
+
+  marked + rest
 }
 
 fn phrase_rows(
