@@ -241,6 +241,16 @@ test "a mistake in any file is located, and nothing is counted" with scenarios {
   })
 }
 
+test "a convention can't be named table" with scenarios {
+  with_sample(() => {
+    write_file("conventions", "convention table\n")
+    expect run_on("Garden,باغ,1003,,")
+      == refused("conventions:1: the name table is reserved for the editor's table")
+    write_file("conventions", "convention Table\nconvention tables\nconvention stable\n")
+    expect matches(run_on("Garden,باغ,1003,,")) == ["Table", "tables", "stable"]
+  })
+}
+
 test "a hint's digits can't be lost to a line that ignores them or values them" with scenarios {
   with_sample(() => {
     (digits, message) = each(
