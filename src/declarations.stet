@@ -5,12 +5,17 @@ import ./encodings { Encodings, Letter }
 import ./notation { Mistake, are_alike_in_hints, code_points, read_chars, read_number, text_of }
 import ./verse { Verse, is_mark }
 
+// The name of the worksheet's column for the editor's table.
+pub const table_column = "table"
+
 // A convention as it's declared, which is by how it differs from the table.
 pub data Declared { name: Text, variants: Values, hints: HintReading? = none }
 
 pub data Declarations { encodings: Encodings, ignored: Set<Char>, conventions: List<Declared> }
 
 pub fn Declarations.read(text: Str) -> Declarations {
+  claim if succeeds { have_own_names(result.conventions) }
+
   var declarations = Declarations { encodings: Encodings.new(), ignored: Set(), conventions: [] }
   for index, line in split_lines(text.trim_prefix("\u{feff}")) {
     declarations.add_line(unicode.words(line.cut('#').0), index + 1)
@@ -168,4 +173,14 @@ pub fn set_value(edit values: Values, letter: Letter, value: u32, line: Int) {
   }
 
   values[letter] = value
+}
+
+// ## What the claims mean
+
+// No convention shares its name with another, or with the table's column.
+spec fn have_own_names(conventions: [Declared]) -> Bool {
+  every at, convention in conventions {
+    convention.name != table_column
+      and every earlier in 0..at { conventions[earlier].name != convention.name }
+  }
 }

@@ -5,6 +5,7 @@ import unicode
 import ./chronograms { Chronogram, RecordedHint }
 import ./comparison { is_encoding_accident, is_variant }
 import ./counting { Convention, Sign }
+import ./declarations { table_column }
 import ./encodings { Letter }
 import ./findings { Finding }
 import ./notation { code_points, printable, text_of }
@@ -24,7 +25,7 @@ type Row {
 
 // The lines are ready to print. `printable` would spell out the marks that the heading needs.
 pub fn lines(chronogram: Chronogram, rules: Rules, finding: Finding) -> List<Text> {
-  columns = [Convention { name: "table", values: rules.table_values }] + rules.conventions
+  columns = [Convention { name: table_column, values: rules.table_values }] + rules.conventions
   names = columns.map(column => printable(column.name))
   var rows = [Row { label: "", old_site: "old site", cells: names }]
     + phrase_rows(chronogram, rules, columns, finding)
