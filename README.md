@@ -57,7 +57,7 @@ is written as itself or as `U+0643`, and a sequence as itself or as `U+0627+0653
 |-|-|
 | `same PLAIN CHARACTER...` | Each character is another encoding of PLAIN, which may be a sequence. |
 | `ignore CHARACTER...` | These spaces, signs or marks aren't letters. |
-| `convention NAME` | Starts a convention, which counts by the table apart from the lines below it. |
+| `convention NAME` | Starts a convention, which counts by the table apart from the lines below it. The name `table` is reserved. |
 | `value NUMBER LETTER...` | In this convention, these letters have this value. |
 | `hints READING` | This convention reads hints `whole` (the default), by their `first_letter`, or has them `ignored`. A hint that's a number counts in full unless it's ignored. |
 
@@ -84,6 +84,8 @@ needs those words spelled out.
 - The conventions that are tried are the ones that were read, each laid over the table. The matches
   are exactly those that have a value for every letter and whose total, with the hints, is the year.
   Handing the rules from their reader to the count is only tested.
+- No two conventions have the same name, and none is named `table`. That each name is printed over
+  its own column is only tested.
 - A convention has no total if it lacks a value for any letter of the phrase or a hint, and each such
   letter is in its list of unknown ones. So a written character that it doesn't know, and that isn't
   a vowel mark, declared or ignored, is in that list and prevents its match (src/unknowns.stet).

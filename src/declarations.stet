@@ -107,6 +107,10 @@ pub fn without_ignored(letter: Letter, ignored: Set<Char>) -> Letter? {
 }
 
 fn Declarations.add_convention(edit self, name: Str, line: Int) {
+  if name == table_column {
+    fail Mistake { line, message: "the name {name} is reserved for the editor's table" }
+  }
+
   if @conventions.any(convention => convention.name == name) {
     fail Mistake { line, message: "there's already a convention named {name}" }
   }
