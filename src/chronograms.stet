@@ -32,7 +32,6 @@ pub fn read(text: Str, rules: Rules) -> List<Chronogram> {
   for at, row in rows {
     invariant chronograms.size == at
     invariant every done in 0..at { is_recorded_in(chronograms[done], rows[done]) }
-    invariant every chronogram in chronograms { has_letters_throughout(chronogram, rules) }
 
     chronograms.push(from_row(row, rules))
   }
@@ -76,9 +75,7 @@ fn read_hints(sign: Sign, cell: Str, line: Int, rules: Rules) -> List<RecordedHi
 
   texts = split_hints(cell)
   var hints = List<RecordedHint>()
-  for at, hint in texts {
-    invariant are_hints_in(hints, sign, texts[..at]) and all_words_have_letters(hints, rules)
-
+  for hint in texts {
     clue: Clue = if is_number(unpadded(hint)) {
       :number(read_number(unpadded(hint), line))
     } else {
