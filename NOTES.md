@@ -1,7 +1,8 @@
 # Notes
 
 ## Open questions about the spec
-None.
+- **Should names that only look alike be refused?** Names are compared exactly. So `table` followed
+  by an invisible U+200C is accepted, and its heading looks like the table's.
 
 ## Rules that must always hold
 1. The poet's text is never altered to make a sum fit. Only vowel marks are left out of the count.
