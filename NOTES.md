@@ -1,26 +1,35 @@
 # Notes
 
 ## Open questions about the spec
-- **Should names that only look alike be refused?** Names are compared exactly. So `table` followed
-  by an invisible U+200C is accepted, and its heading looks like the table's.
+None.
 
 ## Rules that must always hold
 1. The poet's text is never altered to make a sum fit. Only vowel marks are left out of the count.
 2. Encodings that the editor declares equivalent have the same value, wherever they stand. They get
    the same totals and matches, and are refused alike.
 3. An unknown letter is reported and prevents a match. It never passes for zero.
-4. Every convention that yields the recorded year is shown, and no other is shown as a match.
+4. Every declared convention that yields the recorded year is shown, and no other is shown as a match.
 5. An encoding accident is never blamed on the poet's spelling, and the causes that are given
    account for the whole gap between the old site's sum and the year.
 6. No match rests on a phrase, or a hint of words, that has no letters.
 7. Each column of the worksheet stands under its own name.
+8. A combination gets the same total and causes as one convention with all its members' lines, in
+   whatever order they're named.
+9. If an allowed combination without a clash yields the year, it's shown, or a smaller part that
+   counts alike is. No other mix ever matches.
+10. A conventions file with no `combine` line gives a report with no trace of combinations.
 
 ## Other rules
-- Only the conventions that the editor declares are tried, each as a whole. They're never mixed,
+- Each declared convention is tried as a whole. Conventions are mixed only as a `combine` line allows,
   since enough mixing would make almost any year fit.
+- A combination isn't tried if its members' written lines clash, or if leaving one member out would
+  change no cell of its column. Any other is tried, even where something already matches.
+- The `combine` lines come last, and each names two to twelve different declared conventions. If a
+  convention's name has a `+`, the first `combine` line is the one that's refused.
+- Names are compared exactly, so lookalikes are accepted, such as `table` followed by U+200C.
 - A convention for adjustments says how the hints that are recorded with a chronogram are read: in
   full, by their first letters, or not at all.
-- A letter rules out only the conventions that have no value for it.
+- A letter rules out only the conventions, and the combinations, that have no value for it.
 - No encodings are equivalent, and nothing but vowel marks is skipped, unless the editor says so.
   Even a space is an unknown letter until it's ignored.
 - Spaces and direction marks around a year or a hint's number are skipped, whether or not they're
@@ -55,4 +64,4 @@
 - Characters that a terminal would act on, such as line breaks and direction marks, are shown as
   `<U+200F>`. Otherwise a phrase is printed exactly as it was recorded.
 - In the worksheet's heading alone, one real U+200E follows each name that has a character outside
-  ASCII, even if that character is spelled out. It takes no width.
+  ASCII, even if that character is spelled out. It takes no width. A combination's name is one name.
