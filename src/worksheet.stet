@@ -2,6 +2,7 @@
 //
 // The letters come last in their rows, so that right-to-left text can't reorder the numbers.
 import unicode
+import ./cells { Place, Term }
 import ./chronograms { Chronogram, RecordedHint }
 import ./comparison { is_encoding_accident, is_variant }
 import ./counting { Convention, Sign }
@@ -67,7 +68,7 @@ fn phrase_rows(
     rows.push(Row {
       label: if at == 0 { "phrase" } else { "" },
       old_site: "{old_value}",
-      cells: columns.map(column => value_cell(column, letter, :add)),
+      cells: cells_of(Term { item: :letter(letter), place: :phrase }, columns),
       note: note(rules, letter, is_encoding_accident(rules.table_values, letter, old_value)),
       written: identify(written[at], letter),
     })
@@ -82,11 +83,10 @@ fn hint_rows(hint: RecordedHint, rules: Rules, columns: [Convention]) -> List<Ro
     :number(number) => [
       Row {
         label: hint.sign.name,
-        cells: columns.map(column => if column.hints is :ignored {
-          not_counted
-        } else {
-          "{hint.sign.factor * number}"
-        }),
+        cells: cells_of(
+          Term { item: :number(number), place: :hint_start, sign: hint.sign },
+          columns,
+        ),
       },
     ]
     :words(verse) => word_rows(hint.sign, verse.stripped, rules, columns)
@@ -98,14 +98,10 @@ fn word_rows(sign: Sign, words: [Char], rules: Rules, columns: [Convention]) -> 
   written = rules.as_written(words)
   var rows = List<Row>()
   for at, letter in letters {
-    cells = columns.map(column => {
-      is_skipped = at >= column.hints.letters_counted(letters.size) and column.values.has(letter)
-      if is_skipped { not_counted } else { value_cell(column, letter, sign) }
-    })
-
+    place: Place = if at == 0 { :hint_start } else { :rest_of_hint }
     rows.push(Row {
       label: if at == 0 { sign.name } else { "" },
-      cells,
+      cells: cells_of(Term { item: :letter(letter), place, sign }, columns),
       note: note(rules, letter, false),
       written: identify(written[at], letter),
     })
@@ -132,8 +128,12 @@ fn less(total: Int?, amount: Int) -> Text {
   if total is some(known) { "{known - amount}" } else { unknown }
 }
 
-fn value_cell(column: Convention, letter: Letter, sign: Sign) -> Text {
-  if column.values.get(letter) is some(value) { "{sign.factor * value}" } else { unknown }
+fn cells_of(term: Term, columns: [Convention]) -> List<Text> {
+  columns.map(column => match term.cell_under(column) {
+    :worth(value) => "{value}"
+    :unknown => unknown
+    :not_counted => not_counted
+  })
 }
 
 // Says why a row's numbers differ.
