@@ -8,10 +8,21 @@ import ./verse { Verse, is_mark }
 // The name of the worksheet's column for the editor's table.
 pub const table_column = "table"
 
+// This goes between the names of a combination's members.
+pub const joiner = "+"
+
+const max_combined = 12
+
 // A convention as it's declared, which is by how it differs from the table.
 pub data Declared { name: Text, variants: Values, hints: HintReading? = none }
 
-pub data Declarations { encodings: Encodings, ignored: Set<Char>, conventions: List<Declared> }
+// `combinable` has the names on each `combine` line.
+pub data Declarations {
+  encodings: Encodings,
+  ignored: Set<Char>,
+  conventions: List<Declared>,
+  combinable: List<Set<Text>> = [],
+}
 
 pub fn Declarations.read(text: Str) -> Declarations {
   claim if succeeds { have_own_names(result.conventions) }
@@ -40,6 +51,11 @@ fn is_line_break(char: Char) -> Bool {
 fn Declarations.add_line(edit self, words: [Str], line: Int) {
   match words {
     [] => {}
+    ["combine", ..] => @add_combinable(words[1..], line)
+    _ if not @combinable.is_empty() => fail Mistake {
+      line,
+      message: "the \"combine\" lines have to come last",
+    }
     ["same", plain, _, ..] => for word in words[2..] { @add_encoding(word, plain, line) }
     ["ignore", _, ..] => for word in words[1..] { @add_ignored(word, line) }
     ["convention", name] => @add_convention(name, line)
@@ -48,7 +64,8 @@ fn Declarations.add_line(edit self, words: [Str], line: Int) {
     else => fail Mistake {
       line,
       message: "expected \"same PLAIN CHARACTER...\", \"ignore CHARACTER...\", "
-        + "\"convention NAME\", \"value NUMBER LETTER...\" or \"hints READING\"",
+        + "\"convention NAME\", \"value NUMBER LETTER...\", \"hints READING\" "
+        + "or \"combine NAME NAME...\"",
     }
   }
 }
@@ -132,6 +149,36 @@ fn Declarations.set_hints(edit self, word: Str, line: Int) {
 
   convention.hints = HintReading.from_name(word)
     else fail Mistake { line, message: "hints can be whole, first_letter or ignored" }
+}
+
+fn Declarations.add_combinable(edit self, names: [Str], line: Int) {
+  if not (2 <= names.size <= max_combined) {
+    fail Mistake { line, message: "a \"combine\" line needs from 2 to {max_combined} names" }
+  }
+
+  var combinable = Set<Text>()
+  for name in names {
+    if not @conventions.any(convention => convention.name == name) {
+      fail Mistake {
+        line,
+        message: "can't combine {name}, which isn't a convention declared above",
+      }
+    }
+
+    if not combinable.add(name) {
+      fail Mistake { line, message: "can't combine {name} with itself" }
+    }
+  }
+
+  // Such a name could pass for a combination's, whether or not it's on this line.
+  if @conventions.first_where(convention => convention.name.contains(joiner)) is some(joined) {
+    fail Mistake {
+      line,
+      message: "can't combine conventions, since the name {joined.name} has a \"{joiner}\"",
+    }
+  }
+
+  @combinable.push(combinable)
 }
 
 fn outside_convention(line: Int) -> Mistake {

@@ -141,3 +141,38 @@ test "each convention is read as it's declared" (ways: List<(u32, HintReading)>,
 
   expect Declarations.read(text).conventions == expected
 }
+
+test "each combine line is read, whatever blank lines and comments follow it" {
+  text =
+    "convention a\nconvention b\nconvention combine\ncombine b a # why\n\n# a\ncombine a combine"
+  expect Declarations.read(text).combinable.map(names => names.keys())
+    == [["b", "a"], ["a", "combine"]]
+}
+
+test "a combine line has from two to twelve names" {
+  count = each(0..=13)
+  declared = List.filled_by(13, at => "convention c{at};").join("")
+  names = List.filled_by(count, at => " c{at}").join("")
+  expect refusal("{declared}combine{names}")
+    == if 2 <= count <= 12 { "accepted" } else { `14: a "combine" line needs from 2 to 12 names` }
+}
+
+test "a combine line names declared conventions, exactly and once each" {
+  name = each("table", "A", "a\u{200c}", "later")
+  expect refusal("convention a;convention b;combine b {name};convention later")
+    == "3: can't combine {name}, which isn't a convention declared above"
+  expect refusal("convention a;convention b;combine a b a") == "3: can't combine a with itself"
+}
+
+test "no other kind of line can follow a combine line" {
+  line = each("same k q", "ignore x", "convention c", "value 1 k", "hints whole", "what")
+  expect refusal("convention a;convention b;combine a b;;{line}")
+    == `5: the "combine" lines have to come last`
+}
+
+test "a name can have a plus only if nothing is combined" {
+  name = each("a+b", "+", "c+")
+  expect refusal("convention a;convention b;convention {name}") == "accepted"
+  expect refusal("convention a;convention b;convention {name};combine a b")
+    == "4: can't combine conventions, since the name {name} has a \"+\""
+}
