@@ -7,11 +7,14 @@ import ./notation { read_number }
 import ./sheet
 import ./verse { Verse, is_mark, without_vowel_marks }
 
+// `declared` has each convention's own lines, which are what a combination is made of.
 pub data Rules {
   encodings: Encodings,
   ignored: Set<Char>,
   table_values: Values,
   conventions: List<Convention>,
+  declared: List<Declared>,
+  combinable: List<Set<Text>>,
 }
 
 // `table_text` is the same file that the old module reads.
@@ -41,6 +44,8 @@ pub fn Rules.read(table_text: Str, declarations: Declarations) -> Rules {
     ignored: declarations.ignored,
     table_values,
     conventions: declarations.conventions.map(declared => over_table(declared, table_values)),
+    declared: declarations.conventions,
+    combinable: declarations.combinable,
   }
 }
 
