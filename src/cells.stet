@@ -1,5 +1,5 @@
 // What a way of counting makes of each letter and number, which is what the worksheet shows.
-import ./counting { Convention, HintReading, Sign }
+import ./counting { Convention, Hint, HintReading, Puzzle, Sign }
 import ./encodings { Letter }
 
 // A hint's number stands at its start.
@@ -10,6 +10,22 @@ pub type Item = number(u32) | letter(Letter)
 pub data Term { item: Item, place: Place, sign: Sign = :add }
 
 pub type Cell = worth(Int) | unknown | not_counted
+
+pub fn terms_of(puzzle: Puzzle) -> List<Term> {
+  puzzle.phrase.map(letter => Term { item: :letter(letter), place: :phrase })
+    + puzzle.hints.flat_map(hint => terms_of_hint(hint))
+}
+
+fn terms_of_hint(hint: Hint) -> List<Term> {
+  match hint.amount {
+    :number(number) => [Term { item: :number(number), place: :hint_start, sign: hint.sign }]
+    :letters(letters) => List.filled_by(letters.size, at => Term {
+      item: :letter(letters[at]),
+      place: if at == 0 { :hint_start } else { :rest_of_hint },
+      sign: hint.sign,
+    })
+  }
+}
 
 pub table is_counted(place: Place, reading: HintReading) -> Bool {
   :phrase       | _                       => true
