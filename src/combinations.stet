@@ -42,6 +42,18 @@ fn subsets(members: [Size]) -> List<Members> {
   without + without.map(subset => subset + [last])
 }
 
+// Returns each of these combinations that yields the year. There may be thousands, so only those
+// are kept.
+pub fn matching(rules: Rules, combinations: [Members], puzzle: Puzzle) -> List<Convention> {
+  var matches = List<Convention>()
+  for members in combinations {
+    convention = combine(rules, members)
+    if convention.total(puzzle) == Int(puzzle.year) { matches.push(convention) }
+  }
+
+  matches
+}
+
 // Returns the one convention that has all of the members' lines. They mustn't clash.
 pub fn combine(rules: Rules, members: [Size]) -> Convention {
   var values = copy rules.table_values

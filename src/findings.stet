@@ -1,22 +1,30 @@
-// Counts one chronogram the old way and under every convention.
+// Counts one chronogram the old way and under every convention and combination.
 import ./chronograms { Chronogram }
+import ./combinations
 import ./comparison { Explanation, explain, explains }
-import ./counting { Puzzle, matching }
+import ./counting { Convention, Puzzle, matching }
 import ./notation { text_of }
 import ./old_site { OldTable }
 import ./rules { Rules }
 
 pub data Match { name: Text, explanation: Explanation }
 
-// `old_values` has what the old site counted for each letter of the phrase.
-pub data Finding { puzzle: Puzzle, old_values: List<Size>, matches: List<Match> }
+pub data Finding {
+  puzzle: Puzzle,
+  old_values: List<Size>,      // what the old site counted for each letter of the phrase
+  matches: List<Match>,        // the declared conventions', and then those of `combined`
+  combined: List<Convention>,  // the combinations that yield the year
+  combinations_tried: Size,
+}
 
 pub fn Finding.of(chronogram: Chronogram, rules: Rules, old_table: OldTable) -> Finding {
   claim result.puzzle == chronogram.puzzle(rules)
   claim result.matches.map(found => found.name)
-    == matching(rules.conventions, chronogram.puzzle(rules)).map(convention => convention.name)
+    == (matching(rules.conventions, chronogram.puzzle(rules)) + result.combined).map(
+      convention => convention.name
+    )
 
-  claim every at, convention in matching(rules.conventions, result.puzzle) {
+  claim every at, convention in matching(rules.conventions, result.puzzle) + result.combined {
     result.matches.get(at) is some(found)
       and explains(
         found.explanation, rules.table_values, convention, result.puzzle, result.old_values,
@@ -35,10 +43,16 @@ pub fn Finding.of(chronogram: Chronogram, rules: Rules, old_table: OldTable) -> 
   puzzle = chronogram.puzzle(rules)
   written = rules.as_written(chronogram.phrase.stripped)
   old_values = old_table.totals(written.map(chars => text_of(chars)))
-  matches = matching(rules.conventions, puzzle).map(convention => Match {
+  tried = combinations.to_try(rules, puzzle)
+  combined = combinations.matching(rules, tried, puzzle)
+  matches = (matching(rules.conventions, puzzle) + combined).map(convention => Match {
     name: convention.name,
     explanation: explain(rules.table_values, convention, puzzle, old_values),
   })
 
-  Finding { puzzle, old_values, matches }
+  Finding { puzzle, old_values, matches, combined, combinations_tried: tried.size }
+}
+
+pub fn Finding.is_only_by_combination(self) -> Bool {
+  not @combined.is_empty() and @matches.size == @combined.size
 }

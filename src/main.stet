@@ -52,7 +52,7 @@ fn print_reports(rules: Rules, old_table: OldTable, records: [Chronogram]) -> Bo
   // Each chronogram gets an entry, and then there's the summary.
   claim Console.print.calls.size == records.size + 1
 
-  var matched = 0
+  var matched = 0, only_by_combination = 0
   for at, chronogram in records {
     // The count falls behind for good at the first chronogram that has no match.
     invariant matched <= at
@@ -60,12 +60,17 @@ fn print_reports(rules: Rules, old_table: OldTable, records: [Chronogram]) -> Bo
 
     finding = Finding.of(chronogram, rules, old_table)
     if not finding.matches.is_empty() { matched += 1 }
+    if finding.is_only_by_combination() { only_by_combination += 1 }
     Console.print(report.describe(chronogram, rules, finding))
   }
 
-  Console.print(
-    "{matched.with_commas()} of {records.size.with_noun("chronogram", "chronograms")} matched."
-  )
+  var summary =
+    "{matched.with_commas()} of {records.size.with_noun("chronogram", "chronograms")} matched"
+  if not rules.combinable.is_empty() {
+    summary.add(", {only_by_combination.with_commas()} only by combination")
+  }
+
+  Console.print("{summary}.")
   matched == records.size
 }
 

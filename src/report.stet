@@ -20,6 +20,10 @@ fn entry_lines(chronogram: Chronogram, rules: Rules, finding: Finding) -> List<T
   lines.append(unknown_letters(rules.conventions, finding.puzzle).map(line => printable(line)))
   for found in finding.matches { lines.push(printable(match_line(found))) }
   if finding.matches.is_empty() { lines.push("  no convention yields {chronogram.year}") }
+  if finding.combinations_tried > 0 {
+    lines.push("  combinations tried: {finding.combinations_tried}")
+  }
+
   lines
 }
 

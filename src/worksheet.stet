@@ -26,7 +26,9 @@ type Row {
 
 // The lines are ready to print. `printable` would spell out the marks that the heading needs.
 pub fn lines(chronogram: Chronogram, rules: Rules, finding: Finding) -> List<Text> {
-  columns = [Convention { name: table_column, values: rules.table_values }] + rules.conventions
+  columns = [Convention { name: table_column, values: rules.table_values }]
+    + rules.conventions
+    + finding.combined
   names = columns.map(column => printable(column.name))
   var rows = [Row { label: "", old_site: "old site", cells: names }]
     + phrase_rows(chronogram, rules, columns, finding)
