@@ -42,3 +42,6 @@ convention hamza-alif  # a hamza that stands alone is an alif
 
 convention hint-head   # a hint stands for its first letter
   hints first_letter
+
+# A poet's choices are independent, so any two or more of these are tried together too.
+combine long-madd full-te hamza-alif hint-head

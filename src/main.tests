@@ -31,7 +31,8 @@ test "every matching convention is shown" with scenarios {
   with_sample(() => {
     outcome = run_on("Ghalib,آہ غالب بمرد,1285,,")
     expect matches(outcome) == ["usual", "full-te", "hamza-alif", "hint-head"]
-    expect outcome.exit_code == 0 and outcome.stdout.ends_with("\n1 of 1 chronogram matched.\n")
+    expect outcome.exit_code == 0
+      and outcome.stdout.ends_with("\n1 of 1 chronogram matched, 0 only by combination.\n")
   })
 }
 
@@ -147,7 +148,8 @@ test "one chronogram with no match makes the exit code 1" with scenarios {
   with_sample(() => {
     outcome = run_on("A,باغ,1004,,\nB,باغ,1003,,")
     expect outcome.stdout.contains("  no convention yields 1004\n")
-    expect outcome.exit_code == 1 and outcome.stdout.ends_with("\n1 of 2 chronograms matched.\n")
+    expect outcome.exit_code == 1
+      and outcome.stdout.ends_with("\n1 of 2 chronograms matched, 0 only by combination.\n")
   })
 }
 
@@ -343,32 +345,67 @@ fn is_only_gaps(pieces: [Piece]) -> Bool {
   not pieces.is_empty() and pieces.all(piece => piece is :gap)
 }
 
-fn model_hint(way: Way, hint: [Piece]) -> Int {
-  if way != :hint_head { return hint.sum(piece => piece.by_table) }
-  first = hint.first_where(piece => piece != :gap) else return 0
-  if first is :lam_alif { 30 } else { first.by_table }
+// A mix is one convention, or a combination.
+fn spelling(mix: [Way], pieces: [Piece]) -> Int {
+  pieces.sum(piece => mix.sum(way => spelled(way, piece)))
 }
 
-fn model_total(way: Way, phrase: [Piece], hint: [Piece], sign: Int) -> Int {
-  phrase.sum(piece => piece.by_table + spelled(way, piece))
-    + sign * (model_hint(way, hint) + hint.sum(piece => spelled(way, piece)))
+fn counted_part(mix: [Way], hint: [Piece]) -> List<Piece> {
+  letters = hint.filter(piece => piece != :gap)
+  if mix.has(:hint_head) { copy letters.first_items(1) } else { letters }
 }
 
-fn model_line(way: Way, phrase: [Piece], hint: [Piece], sign: Int) -> Text {
-  var line = "{way.label} (old site {phrase.sum(piece => piece.old_site)}"
+fn model_hint(mix: [Way], hint: [Piece]) -> Int {
+  counted_part(mix, hint)
+    .sum(piece => if mix.has(:hint_head) and piece is :lam_alif { 30 } else { piece.by_table })
+}
+
+fn model_total(mix: [Way], phrase: [Piece], hint: [Piece], sign: Int) -> Int {
+  phrase.sum(piece => piece.by_table)
+    + spelling(mix, phrase)
+    + sign * (model_hint(mix, hint) + spelling(mix, counted_part(mix, hint)))
+}
+
+fn model_line(mix: [Way], phrase: [Piece], hint: [Piece], sign: Int) -> Text {
+  name = mix.map(way => way.label).join("+")
+  var line = "{name} (old site {phrase.sum(piece => piece.old_site)}"
   encoding = phrase.sum(piece => piece.by_table - piece.old_site)
   if encoding != 0 { line.add(", encoding accident {with_sign(encoding)}") }
-  in_phrase = phrase.sum(piece => spelled(way, piece))
-  in_hint = hint.sum(piece => spelled(way, piece))
+  in_phrase = spelling(mix, phrase)
+  in_hint = spelling(mix, counted_part(mix, hint))
   if in_phrase + in_hint > 0 {
     line.add(", spelling convention {with_sign(in_phrase + sign * in_hint)}")
   }
 
   if not hint.is_empty() {
-    line.add(", hints {with_sign(sign * model_hint(way, hint))}")
+    line.add(", hints {with_sign(sign * model_hint(mix, hint))}")
   }
 
   line + ")"
+}
+
+const sample_combinations: List<List<Way>> = [
+  [:long_madd, :full_te],
+  [:long_madd, :hamza_alif],
+  [:long_madd, :hint_head],
+  [:full_te, :hamza_alif],
+  [:full_te, :hint_head],
+  [:hamza_alif, :hint_head],
+  [:long_madd, :full_te, :hamza_alif],
+  [:long_madd, :full_te, :hint_head],
+  [:long_madd, :hamza_alif, :hint_head],
+  [:full_te, :hamza_alif, :hint_head],
+  [:long_madd, :full_te, :hamza_alif, :hint_head],
+]
+
+fn is_idle(way: Way, mix: [Way], phrase: [Piece], hint: [Piece]) -> Bool {
+  if way != :hint_head {
+    return spelling([way], phrase + counted_part(mix, hint)) == 0
+  }
+
+  letters = hint.filter(piece => piece != :gap)
+  first = letters.first() else return true
+  first != :lam_alif and letters[1..].all(piece => piece is :unknown)
 }
 
 fn with_sign(number: Int) -> Text {
@@ -381,16 +418,20 @@ test "the command agrees with the model" (
   hint: List<Piece>,
   is_added: Bool,
   poets_way: Way,
+  poets_other_ways: Set<Way>,
 ) with scenarios {
   phrase = [first] + rest
   sign = if is_added { 1 } else { -1 }
-  year = model_total(poets_way, phrase, hint, sign).abs()
+  poets_mix = Way.all.filter(way => way == poets_way or poets_other_ways.has(way))
+  year = model_total(poets_mix, phrase, hint, sign).abs()
   hint_text = hint.map(piece => piece.text).join("")
   hint_cells = if is_added { "{hint_text}," } else { ",{hint_text}" }
   has_unknown = phrase.has(:unknown) or hint.has(:unknown)
-  expected = Way.all
-    .filter(way => not has_unknown and model_total(way, phrase, hint, sign) == year)
-    .map(way => model_line(way, phrase, hint, sign))
+  alone: List<List<Way>> = Way.all.map(way => [way])
+  tried = sample_combinations.filter(mix => not mix.any(way => is_idle(way, mix, phrase, hint)))
+  expected = (alone + tried)
+    .filter(mix => not has_unknown and model_total(mix, phrase, hint, sign) == year)
+    .map(mix => model_line(mix, phrase, hint, sign))
 
   with_sample(() => {
     outcome = run_on("A,{phrase.map(piece => piece.text).join("")},{year},{hint_cells}")
@@ -401,6 +442,8 @@ test "the command agrees with the model" (
     }
 
     expect labeled(outcome, "match") == expected
+    expect labeled(outcome, "combinations tried")
+      == if tried.is_empty() { [] } else { ["{tried.size}"] }
     expect labeled(outcome, "unknown letter").is_empty() == not has_unknown
     expect outcome.exit_code == if expected.is_empty() { 1 } else { 0 }
   })

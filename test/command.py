@@ -44,7 +44,9 @@ class Command(unittest.TestCase):
         self.assertEqual((outcome.returncode, outcome.stderr), (1, ""))
         self.assertIn("  match: usual (old site 761, encoding accident +30)\n", outcome.stdout)
         self.assertIn("  match: long-madd (old site 1084, spelling convention +1)\n", outcome.stdout)
-        self.assertTrue(outcome.stdout.endswith("\n4 of 6 chronograms matched.\n"))
+        both = "  match: long-madd+full-te (old site 732, encoding accident +5, spelling convention +396)\n"
+        self.assertIn(both + "  combinations tried: 1\n", outcome.stdout)
+        self.assertTrue(outcome.stdout.endswith("\n5 of 7 chronograms matched, 1 only by combination.\n"))
 
     def test_a_file_that_is_not_utf8(self):
         Path("old.csv").write_bytes("title,phrase,year,add,subtract\nA,باغ,1003,,\n".encode("cp1256"))
@@ -89,8 +91,8 @@ class Command(unittest.TestCase):
             self.assertNotIn("  match: ", outcome.stdout)
 
     def test_large_counts_in_the_summary(self):
-        outcome = run_on(["ا"] * 1000)
-        self.assertTrue(outcome.stdout.endswith("\n1,000 of 1,000 chronograms matched.\n"))
+        outcome = run_on_rows(["A,ا,1,,\n", "A,آۃ,402,,\n"] * 1000)
+        self.assertTrue(outcome.stdout.endswith("\n2,000 of 2,000 chronograms matched, 1,000 only by combination.\n"))
 
     def test_a_very_long_phrase(self):
         outcome = run_on(["با\u064eغ " * 30_000], year=1003 * 30_000)
