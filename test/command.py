@@ -5,6 +5,7 @@ import random
 import re
 import subprocess
 import sys
+import time
 import unicodedata
 import unittest
 from pathlib import Path
@@ -18,15 +19,15 @@ import abjad
 TABLE = abjad.parse_table((SAMPLE / "letters.csv").read_text(encoding="utf-8"))
 
 
-def run(records, stdout=subprocess.PIPE):
-    options = ["--table", SAMPLE / "letters.csv", "--conventions", SAMPLE / "conventions.txt"]
+def run(records, stdout=subprocess.PIPE, conventions=SAMPLE / "conventions.txt"):
+    options = ["--table", SAMPLE / "letters.csv", "--conventions", conventions]
     command = [os.environ["PROGRAM"], *options, records]
     return subprocess.run(command, stdout=stdout, stderr=subprocess.PIPE, encoding="utf-8")
 
 
-def run_on_rows(rows):
+def run_on_rows(rows, **options):
     Path("records.csv").write_text("title,phrase,year,add,subtract\n" + "".join(rows), encoding="utf-8")
-    return run("records.csv")
+    return run("records.csv", **options)
 
 
 def run_on(phrases, year=1):
@@ -36,6 +37,17 @@ def run_on(phrases, year=1):
 def totals(outcome):
     """Returns the cells of each row of totals. The old site's is first."""
     return [row.split() for row in re.findall(r"^    total (.*)$", outcome.stdout, re.MULTILINE)]
+
+
+# Each of twelve combined conventions adds its own power of two to one of these letters.
+VARIANTS = "پچڈژگںڑٹھےۃء"
+
+
+def run_with_twelve(rows):
+    lines = [f"convention c{at}\nvalue {TABLE[letter] + 2**at} {letter}\n" for at, letter in enumerate(VARIANTS)]
+    names = " ".join(f"c{at}" for at in range(12))
+    Path("twelve.txt").write_text(f"{''.join(lines)}combine {names}\n", encoding="utf-8")
+    return run_on_rows(rows, conventions="twelve.txt")
 
 
 class Command(unittest.TestCase):
@@ -93,6 +105,25 @@ class Command(unittest.TestCase):
     def test_large_counts_in_the_summary(self):
         outcome = run_on_rows(["A,ا,1,,\n", "A,آۃ,402,,\n"] * 1000)
         self.assertTrue(outcome.stdout.endswith("\n2,000 of 2,000 chronograms matched, 1,000 only by combination.\n"))
+
+    def test_an_archive_that_a_few_of_twelve_conventions_touch_takes_seconds(self):
+        rng = random.Random(1)
+        rows, names = [], []
+        for _ in range(10_000):
+            members = sorted(rng.sample(range(12), 4))
+            phrase = "".join(rng.choices("ابجدہوزحطی", k=20) + [VARIANTS[at] for at in members])
+            rows.append(f"A,{phrase},{abjad.total(phrase, TABLE) + sum(2**at for at in members)},,\n")
+            names.append("+".join(f"c{at}" for at in members))
+        start = time.monotonic()
+        outcome = run_with_twelve(rows)
+        self.assertLess(time.monotonic() - start, 30)
+        self.assertEqual(re.findall(r"^  match: (\S+)", outcome.stdout, re.MULTILINE), names)
+        self.assertEqual(outcome.stdout.count("  combinations tried: 11\n"), 10_000)
+
+    def test_a_phrase_that_all_twelve_conventions_touch(self):
+        outcome = run_with_twelve([f"A,{VARIANTS},{abjad.total(VARIANTS, TABLE) + 4095},,\n"])
+        self.assertEqual(outcome.returncode, 0)
+        self.assertIn("spelling convention +4095)\n  combinations tried: 4083\n", outcome.stdout)
 
     def test_a_very_long_phrase(self):
         outcome = run_on(["با\u064eغ " * 30_000], year=1003 * 30_000)
