@@ -1,6 +1,7 @@
 // Proves that how a chronogram's phrase and hints are encoded can't change its totals or matches.
 part of chronograms
 
+import ./combinations { Members, is_tried, yields_together }
 import ./counting { Convention, matching }
 import ./encodings { plain_is_unchanged }
 import ./verse { without_vowel_marks }
@@ -45,6 +46,12 @@ pub proof fn equivalents_count_the_same(rules: Rules, one: Chronogram, other: Ch
     matching(rules.conventions, one.puzzle(rules)),
     matching(rules.conventions, other.puzzle(rules)),
   )
+
+  spec (puzzle, others) = (one.puzzle(rules), other.puzzle(rules))
+  claim every members: Members {
+    is_tried(rules, members, puzzle) == is_tried(rules, members, others)
+      and yields_together(rules, members, puzzle) == yields_together(rules, members, others)
+  }
 }
 
 spec fn have_one_plain_form(rules: Rules, one: Chronogram, other: Chronogram) -> Bool {

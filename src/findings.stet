@@ -1,6 +1,6 @@
 // Counts one chronogram the old way and under every convention and combination.
 import ./chronograms { Chronogram }
-import ./combinations
+import ./combinations { Members, is_combined, is_tried, yields_together }
 import ./comparison { Explanation, explain, explains }
 import ./counting { Convention, Puzzle, matching }
 import ./notation { text_of }
@@ -29,6 +29,26 @@ pub fn Finding.of(chronogram: Chronogram, rules: Rules, old_table: OldTable) -> 
       and explains(
         found.explanation, rules.table_values, convention, result.puzzle, result.old_values,
       )
+  }
+
+  // The combinations that match are exactly those that are tried and yield the year.
+  claim every convention in result.combined {
+    any members: Members {
+      is_tried(rules, members, result.puzzle)
+        and yields_together(rules, members, result.puzzle)
+        and is_combined(convention, rules, members)
+    }
+  }
+
+  claim every members: Members {
+    if is_tried(rules, members, result.puzzle) and yields_together(rules, members, result.puzzle) {
+      any convention in result.combined { is_combined(convention, rules, members) }
+    }
+  }
+
+  claim result.combinations_tried == combinations.to_try(rules, result.puzzle).size
+  claim if rules.combinable.size == 0 {
+    result.combined.size == 0 and result.combinations_tried == 0
   }
 
   // The causes leave nothing of the gap between the old site's sum and the recorded year.

@@ -6,6 +6,7 @@ import glue
 import io
 import system
 import ./chronograms { Chronogram, has_letters_throughout }
+import ./combinations { Members, is_tried, yields_together }
 import ./counting { Puzzle, yields_year }
 import ./declarations { Declarations }
 import ./findings { Finding }
@@ -115,5 +116,8 @@ fn main() -> u8 {
 // ## What the claims mean
 
 spec fn has_match(puzzle: Puzzle, rules: Rules) -> Bool {
-  any convention in rules.conventions { yields_year(convention, puzzle) }
+  (any convention in rules.conventions { yields_year(convention, puzzle) })
+    or any members: Members {
+      is_tried(rules, members, puzzle) and yields_together(rules, members, puzzle)
+    }
 }

@@ -32,6 +32,13 @@ pub fn Rules.read(table_text: Str, declarations: Declarations) -> Rules {
       }
   }
 
+  // Combinations are made of the lines that were read.
+  claim if succeeds {
+    identical(result.declared, declarations.conventions)
+      and identical(result.combinable, declarations.combinable)
+      and result.are_as_declared()
+  }
+
   var table_values = Values()
   for row in sheet.read(table_text, ["letter", "value"]) {
     letter = declarations.countable_letter(row.cell("letter").char_list(), row.line)
@@ -101,6 +108,13 @@ pub fn Rules.as_written(self, text: [Char]) -> List<List<Char>> {
 }
 
 // ## What the claims mean
+
+// Each convention is its own lines, laid over the table.
+pub spec fn Rules.are_as_declared(self) -> Bool {
+  @conventions.size == @declared.size and every at, declared in @declared {
+    is_as_declared(@conventions[at], declared, @table_values)
+  }
+}
 
 spec fn is_as_declared(convention: Convention, declared: Declared, table_values: Values) -> Bool {
   convention.name == declared.name
