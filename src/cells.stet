@@ -114,8 +114,6 @@ proof fn hints_add_up(convention: Convention, hints: [Hint]) {
   earlier = hints[..hints.size - 1]
   hints_add_up(convention, earlier)
   hint_adds_up(convention, last)
-  prove hints.flat_map(hint => terms_in_hint(hint))
-    == earlier.flat_map(hint => terms_in_hint(hint)) + terms_in_hint(last)
   columns_join(convention, earlier.flat_map(hint => terms_in_hint(hint)), terms_in_hint(last))
 }
 
@@ -135,7 +133,6 @@ proof fn hint_adds_up(convention: Convention, hint: Hint) {
   :letters(letters) = hint.amount else return
   start = letters.first_items(1)
   rest = letters[min(1, letters.size)..]
-  prove letters == start + rest
   letters_add_up(convention, start, :hint_start, hint.sign)
   letters_add_up(convention, rest, :rest_of_hint, hint.sign)
   columns_join(
@@ -165,6 +162,4 @@ proof fn columns_join(convention: Convention, first: [Term], second: [Term]) {
   spec (one, other) = (column_of(convention, first), column_of(convention, second))
   claim is_known(column_of(convention, first + second)) == (is_known(one) and is_known(other))
   claim sum_of(column_of(convention, first + second)) == sum_of(one) + sum_of(other)
-
-  prove column_of(convention, first + second) == one + other
 }

@@ -72,11 +72,6 @@ fn allowed_among(rules: Rules, conventions: [Size]) -> List<Members> {
     }
 
     named = conventions.filter(member => names.has(rules.declared[member].name))
-    prove every members: Members {
-      is_subset(members, named)
-        == (is_subset(members, conventions) and are_named(rules, members, names))
-    }
-
     spec before = allowed
     choices = subsets(named)
     for at, members in choices {
@@ -138,11 +133,7 @@ pub fn combine(rules: Rules, members: [Size]) -> Convention {
   claim is_combined(result, rules, members)
 
   var values = copy rules.table_values
-  for at, member in members {
-    invariant every letter: Letter {
-      values.get(letter) == joint_value(rules, members[..at], letter)
-    }
-
+  for member in members {
     for letter, value in rules.declared[member].variants { values[letter] = value }
   }
 
@@ -153,9 +144,7 @@ pub fn combine(rules: Rules, members: [Size]) -> Convention {
 fn reading_in(rules: Rules, members: [Size]) -> HintReading {
   claim result == joint_reading(rules, members)
 
-  for at, member in reverse members {
-    invariant joint_reading(rules, members) == joint_reading(rules, members[..at])
-
+  for member in reverse members {
     if rules.declared[member].hints is some(reading) { return reading }
   }
 
@@ -226,6 +215,7 @@ fn cell_in(rules: Rules, members: [Size], term: Term) -> Cell {
   term.cell(value, reading_in(rules, members))
 }
 
+// The last member to give a value wins, as in `combine`.
 fn value_in(rules: Rules, members: [Size], letter: Letter) -> u32? {
   claim result == joint_value(rules, members, letter)
 

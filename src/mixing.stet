@@ -78,21 +78,9 @@ proof fn subsets_grow(members: [Size], without: [Members], with_last: [Members],
 
   earlier = members[..members.size - 1]
   last = members[members.size - 1]
-  prove every member in earlier { member < last }
-  if with_last.find(subset) is some(at) {
-    prove without.has(without[at])
-    prove is_subset(without[at], earlier)
-    prove is_subset(subset, members)
-  } else if is_subset(subset, members) {
-    if subset.last() == last {
-      start: Members = subset[..subset.size - 1]
-      prove is_subset(start, earlier)
-      prove without.has(start)
-      prove subset == start + [last]
-    } else {
-      prove every member in subset { member < last }
-      prove is_subset(subset, earlier)
-    }
+  if not with_last.has(subset) and is_subset(subset, members) and subset.last() == last {
+    start: Members = subset[..subset.size - 1]
+    prove is_subset(start, earlier)
   }
 }
 
@@ -179,7 +167,6 @@ proof fn untouched_cells_stay(rules: Rules, members: [Size], member: Size, term:
   if not agree(rules, members) or could_change(rules, member, term) { return }
   others = leaving_out(members, member)
   prove every other in members { other == member or others.has(other) }
-  prove is_part_of(others, members)
   prove is_counted(term.place, joint_reading(rules, members))
     == is_counted(term.place, joint_reading(rules, others))
   if term.item is :letter(letter) {
@@ -253,7 +240,6 @@ pub proof fn no_match_is_lost(rules: Rules, members: [Size], puzzle: Puzzle) {
   prove terms_in(puzzle).map(term => joint_cell(rules, members, term))
     == terms_in(puzzle).map(term => joint_cell(rules, part, term))
   if part is [only] {
-    prove only < rules.declared.size
     combined_yields_alike(rules.conventions[only], rules, part, puzzle)
   }
 }

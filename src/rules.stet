@@ -24,7 +24,7 @@ pub fn Rules.read(table_text: Str, declarations: Declarations) -> Rules {
       and identical(result.ignored, declarations.ignored)
   }
 
-  // Every declared convention is tried, and no other.
+  // Every declared convention is tried alone, and no other.
   claim if succeeds {
     result.conventions.size == declarations.conventions.size
       and every at, declared in declarations.conventions {
