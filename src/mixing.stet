@@ -78,9 +78,17 @@ proof fn subsets_grow(members: [Size], without: [Members], with_last: [Members],
 
   earlier = members[..members.size - 1]
   last = members[members.size - 1]
-  if not with_last.has(subset) and is_subset(subset, members) and subset.last() == last {
+  if with_last.find(subset) is some(at) {
+    // It's a subset of the earlier members, followed by one that's above them all.
+    prove is_subset(without[at], earlier)
+    prove is_subset(subset, members)
+  } else if is_subset(subset, members) and subset.last() == last {
+    // This can't happen, since `with_last` would have it.
     start: Members = subset[..subset.size - 1]
     prove is_subset(start, earlier)
+    prove subset == start + [last]
+  } else if is_subset(subset, members) {
+    prove is_subset(subset, earlier)
   }
 }
 
