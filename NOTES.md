@@ -1,13 +1,16 @@
 # Notes
 
 ## Open questions about the spec
-None.
+- **May `--brief` leave out a letter that only some conventions know?** A chronogram can match under
+  one convention while an unknown letter rules out others. `--brief` is meant to give it one line, but
+  rule 3 says that the letter is reported. So for now, its `unknown letter:` lines follow that line.
 
 ## Rules that must always hold
 1. The poet's text is never altered to make a sum fit. Only vowel marks are left out of the count.
 2. Encodings that the editor declares equivalent have the same value, wherever they stand. They get
    the same totals and matches, and are refused alike.
-3. An unknown letter is reported and prevents a match. It never passes for zero.
+3. An unknown letter is reported and prevents a match. It never passes for zero. That holds in a
+   brief report too.
 4. Every declared convention that yields the recorded year is shown, and no other is shown as a match.
 5. An encoding accident is never blamed on the poet's spelling, and the causes that are given
    account for the whole gap between the old site's sum and the year.
@@ -18,6 +21,8 @@ None.
 9. If an allowed combination without a clash yields the year, it's shown, or a smaller part that
    counts alike is. No other mix ever matches.
 10. A conventions file with no `combine` line gives a report with no trace of combinations.
+11. `--brief` changes no chronogram's matches, nor the closing line, nor the exit code.
+12. Every chronogram appears in a brief report exactly once, in the file's order.
 
 ## Other rules
 - Each declared convention is tried as a whole. Conventions are mixed only as a `combine` line allows,
@@ -65,3 +70,5 @@ None.
   `<U+200F>`. Otherwise a phrase is printed exactly as it was recorded.
 - In the worksheet's heading alone, one real U+200E follows each name that has a character outside
   ASCII, even if that character is spelled out. It takes no width. A combination's name is one name.
+- With `--brief`, a chronogram that a declared convention matches alone gets one line, which names all
+  its matches. One with no match, or that matches only by combination, keeps its full entry.
