@@ -73,6 +73,8 @@ pub fn Finding.of(chronogram: Chronogram, rules: Rules, old_table: OldTable) -> 
   Finding { puzzle, old_values, matches, combined, combinations_tried: tried.size }
 }
 
+pub fn Finding.is_matched_alone(self) -> Bool { @matches.size > @combined.size }
+
 pub fn Finding.is_only_by_combination(self) -> Bool {
   not @combined.is_empty() and @matches.size == @combined.size
 }

@@ -1,4 +1,4 @@
-// chronogram --table LETTERS --conventions CONVENTIONS CHRONOGRAMS
+// chronogram --table LETTERS --conventions CONVENTIONS [--brief] CHRONOGRAMS
 //
 // Lists the conventions under which each chronogram's letters add up to its recorded year.
 import cli
@@ -21,6 +21,7 @@ data Options {
   chronograms: cli.File,  // CSV with the columns title, phrase, year, add and subtract
   letters: cli.File,      // CSV with the columns letter and value
   conventions: cli.File,  // the declared encodings and conventions
+  brief: Bool,            // give one line to each chronogram that a convention matches alone
 }
 
 Options is cli.Cli {
@@ -47,7 +48,7 @@ fn read_file<T: Owned>(
 }
 
 // Returns true if every chronogram has a match.
-fn print_reports(rules: Rules, old_table: OldTable, records: [Chronogram]) -> Bool {
+fn print_reports(rules: Rules, old_table: OldTable, records: [Chronogram], is_brief: Bool) -> Bool {
   claim result == every chronogram in records { has_match(chronogram.puzzle(rules), rules) }
 
   // Each chronogram gets an entry, and then there's the summary.
@@ -62,7 +63,7 @@ fn print_reports(rules: Rules, old_table: OldTable, records: [Chronogram]) -> Bo
     finding = Finding.of(chronogram, rules, old_table)
     if not finding.matches.is_empty() { matched += 1 }
     if finding.is_only_by_combination() { only_by_combination += 1 }
-    Console.print(report.describe(chronogram, rules, finding))
+    Console.print(report.describe(chronogram, rules, finding, is_brief))
   }
 
   var summary =
@@ -92,7 +93,7 @@ fn run(options: Options) -> Bool {
   (rules, old_table) =
     read_file(options.letters, text => (Rules.read(text, declarations), OldTable.parse(text)))
   records = read_file(options.chronograms, text => chronograms.read(text, rules))
-  print_reports(rules, old_table, records)
+  print_reports(rules, old_table, records, options.brief)
 }
 
 fn main() -> u8 {

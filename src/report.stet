@@ -8,8 +8,25 @@ import ./notation { code_points, printable, text_of }
 import ./rules { Rules }
 import ./worksheet
 
-pub fn describe(chronogram: Chronogram, rules: Rules, finding: Finding) -> Text {
+// Printing adds a line break, so only a full entry is followed by a blank line.
+pub fn describe(chronogram: Chronogram, rules: Rules, finding: Finding, is_brief: Bool) -> Text {
+  if is_brief and finding.is_matched_alone() {
+    return brief_lines(chronogram, rules, finding).join("\n")
+  }
+
   entry_lines(chronogram, rules, finding).map(line => line + "\n").join("")
+}
+
+// An unknown letter is always reported, even if it rules out only some of the conventions.
+fn brief_lines(chronogram: Chronogram, rules: Rules, finding: Finding) -> List<Text> {
+  lines = [brief_line(chronogram, finding)] + unknown_letters(rules.conventions, finding.puzzle)
+  lines.map(line => printable(line))
+}
+
+// The title comes last, so that right-to-left text in it can't reorder the rest.
+fn brief_line(chronogram: Chronogram, finding: Finding) -> Text {
+  names = finding.matches.map(found => found.name).join(", ")
+  "Line {chronogram.line}: {chronogram.year} by {names}: {chronogram.title}"
 }
 
 fn entry_lines(chronogram: Chronogram, rules: Rules, finding: Finding) -> List<Text> {
