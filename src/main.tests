@@ -1116,3 +1116,37 @@ test "--brief is in the help, takes no value and is off unless it's given" with 
     ])
   })
 }
+
+// Returns what a brief report makes of a full entry, going by its text alone.
+fn shortened(entry: Str) -> Text {
+  full = CommandResult { exit_code: 0, stdout: entry }
+  if matches(full).all(name => name.contains("+")) { return "{entry}\n\n" }
+
+  (place, some(title)) = entry.lines()[0].cut_text(": ") else panic("an entry has a heading")
+  "{place}: {labeled(full, "year")[0]} by {matches(full).join(", ")}: {title}\n"
+    + labeled(full, "unknown letter").map(rest => "  unknown letter: {rest}\n").join("")
+}
+
+// Its year is near the table's total, so that it may match alone, by combination or not at all.
+data DrawnRecord { title: NamePart?, phrase: [Glyph; 3], excess: u8 }
+
+fn DrawnRecord.row(self) -> Text {
+  year = @phrase.sum(glyph => [1, 2, 3, 0][Int(glyph)]) + Int(@excess) % 3
+  "{@title?.text else ""},{@phrase.map(glyph => glyph.text).join("")},{year},,"
+}
+
+test "a brief report is the full one with its plain matches shortened" (drawn: List<DrawnRecord>)
+    with scenarios {
+  conventions = "convention usual;convention madd;value 2 آ;convention جیم;value 4 ج;"
+    + "convention be;value 1 ب;convention x;value 0 x;"
+    + each("", "combine madd جیم be x")
+  rows = drawn.map(record => record.row())
+  with_sample(() => {
+    brief = run_brief(conventions, rows + rows.first_items(1))
+    full = run_command(arguments)
+    parts = full.stdout.split_text("\n\n").list()
+    (entries, closing_line) = (parts[..parts.size - 1], parts[parts.size - 1])
+    expect full.exit_code is 0 | 1 and entries.size == rows.size + min(rows.size, 1)
+    expect brief == CommandResult { ..full, stdout: entries.map(shortened).join("") + closing_line }
+  })
+}

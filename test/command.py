@@ -19,8 +19,8 @@ import abjad
 TABLE = abjad.parse_table((SAMPLE / "letters.csv").read_text(encoding="utf-8"))
 
 
-def run(records, stdout=subprocess.PIPE, conventions=SAMPLE / "conventions.txt"):
-    options = ["--table", SAMPLE / "letters.csv", "--conventions", conventions]
+def run(records, stdout=subprocess.PIPE, conventions=SAMPLE / "conventions.txt", flags=()):
+    options = ["--table", SAMPLE / "letters.csv", "--conventions", conventions, *flags]
     command = [os.environ["PROGRAM"], *options, records]
     return subprocess.run(command, stdout=stdout, stderr=subprocess.PIPE, encoding="utf-8")
 
@@ -60,6 +60,20 @@ class Command(unittest.TestCase):
         self.assertIn(both + "  combinations tried: 1\n", outcome.stdout)
         self.assertTrue(outcome.stdout.endswith("\n5 of 7 chronograms matched, 1 only by combination.\n"))
 
+    def test_a_brief_report_on_a_large_archive(self):
+        # Each thousand has one with no match, and one that matches only by combination.
+        special = {0: "آۃ,9", 500: "آۃ,402"}
+        rows = [f"T{at},{special.get(at % 1000, 'آب,4')},,\n" for at in range(10_000)]
+        full, brief = run_on_rows(rows), run_on_rows(rows, flags=["--brief"])
+        *entries, closing_line = full.stdout.split("\n\n")
+        self.assertEqual(closing_line, "9,990 of 10,000 chronograms matched, 10 only by combination.\n")
+        expected = [
+            f"{entry}\n\n" if at % 500 == 0 else f"Line {at + 2}: 4 by long-madd: T{at}\n"
+            for at, entry in enumerate(entries)
+        ]
+        self.assertEqual((brief.returncode, brief.stderr), (1, ""))
+        self.assertEqual(brief.stdout.split("\n"), ("".join(expected) + closing_line).split("\n"))
+
     def test_a_file_that_is_not_utf8(self):
         Path("old.csv").write_bytes("title,phrase,year,add,subtract\nA,باغ,1003,,\n".encode("cp1256"))
         outcome = run("old.csv")
@@ -74,6 +88,11 @@ class Command(unittest.TestCase):
                 outcome = run("records.csv", stdout=full)
             self.assertEqual(outcome.returncode, 3)
             self.assertEqual(outcome.stderr, "chronogram: the report couldn't be written in full\n")
+
+    @unittest.skipUnless(os.path.exists("/dev/full"), "there's no device that's always full")
+    def test_a_brief_report_that_is_lost_to_a_full_disk(self):
+        with open("/dev/full", "w") as full:
+            self.assertEqual(run_on_rows(["A,ب,2,,\n"], stdout=full, flags=["--brief"]).returncode, 3)
 
     def test_an_archive_has_the_old_sums_and_counts_the_same_in_any_normal_form(self):
         rng = random.Random(1)
