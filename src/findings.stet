@@ -2,7 +2,7 @@
 import ./chronograms { Chronogram }
 import ./combinations { Members, is_combined, is_tried, yields_together }
 import ./comparison { Explanation, explain, explains }
-import ./counting { Convention, Puzzle, matching }
+import ./counting { Convention, Puzzle, matching, yields_year }
 import ./notation { text_of }
 import ./old_site { OldTable }
 import ./rules { Rules }
@@ -45,6 +45,11 @@ pub fn Finding.of(chronogram: Chronogram, rules: Rules, old_table: OldTable) -> 
       any convention in result.combined { is_combined(convention, rules, members) }
     }
   }
+
+  claim result.is_matched_alone()
+    == any convention in rules.conventions { yields_year(convention, result.puzzle) }
+  claim result.is_only_by_combination()
+    == (not result.matches.is_empty() and not result.is_matched_alone())
 
   claim result.combinations_tried == combinations.to_try(rules, result.puzzle).size
   claim if rules.combinable.size == 0 {

@@ -54,11 +54,43 @@ fn print_reports(rules: Rules, old_table: OldTable, records: [Chronogram], is_br
   // Each chronogram gets an entry, and then there's the summary.
   claim Console.print.calls.size == records.size + 1
 
+  // The entries come in the file's order. What's found for each doesn't depend on `is_brief`.
+  claim before report.describe(chronogram, _, finding, is_shortened) {
+    is_shortened == is_brief
+      and last Finding.of(counted, counted_by, _) returned found
+      and identical(counted, chronogram)
+      and identical(counted_by, rules)
+      and identical(found, finding)
+  }
+
+  claim before Console.print(text) {
+    if records.get(Console.print.calls.size) is some(next) {
+      last report.describe(chronogram, _, _, _) returned entry
+        and identical(chronogram, next)
+        and text == entry
+    } else {
+      last closing_line returned line and text == line
+    }
+  }
+
+  // Nor does the closing line.
+  claim before closing_line(matched, only_by_combination, size, has_combinations) {
+    matched == records.count(chronogram => has_match(chronogram.puzzle(rules), rules))
+      and only_by_combination
+        == records.count(chronogram => needs_combination(chronogram.puzzle(rules), rules))
+      and size == records.size
+      and has_combinations == not rules.combinable.is_empty()
+  }
+
   var matched = 0, only_by_combination = 0
   for at, chronogram in records {
     // The count falls behind for good at the first chronogram that has no match.
     invariant matched <= at
       and (matched == at) == every done in records[..at] { has_match(done.puzzle(rules), rules) }
+    invariant matched == records[..at].count(done => has_match(done.puzzle(rules), rules))
+    invariant only_by_combination
+      == records[..at].count(done => needs_combination(done.puzzle(rules), rules))
+    invariant Console.print.calls.size == at
 
     finding = Finding.of(chronogram, rules, old_table)
     if not finding.matches.is_empty() { matched += 1 }
@@ -66,14 +98,24 @@ fn print_reports(rules: Rules, old_table: OldTable, records: [Chronogram], is_br
     Console.print(report.describe(chronogram, rules, finding, is_brief))
   }
 
-  var summary =
-    "{matched.with_commas()} of {records.size.with_noun("chronogram", "chronograms")} matched"
-  if not rules.combinable.is_empty() {
+  Console.print(
+    closing_line(matched, only_by_combination, records.size, not rules.combinable.is_empty())
+  )
+  matched == records.size
+}
+
+fn closing_line(
+  matched: Int,
+  only_by_combination: Int,
+  size: Size,
+  has_combinations: Bool,
+) -> Text {
+  var summary = "{matched.with_commas()} of {size.with_noun("chronogram", "chronograms")} matched"
+  if has_combinations {
     summary.add(", {only_by_combination.with_commas()} only by combination")
   }
 
-  Console.print("{summary}.")
-  matched == records.size
+  "{summary}."
 }
 
 fn run(options: Options) -> Bool {
@@ -121,4 +163,9 @@ spec fn has_match(puzzle: Puzzle, rules: Rules) -> Bool {
     or any members: Members {
       is_tried(rules, members, puzzle) and yields_together(rules, members, puzzle)
     }
+}
+
+spec fn needs_combination(puzzle: Puzzle, rules: Rules) -> Bool {
+  has_match(puzzle, rules)
+    and not any convention in rules.conventions { yields_year(convention, puzzle) }
 }

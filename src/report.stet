@@ -10,6 +10,9 @@ import ./worksheet
 
 // Printing adds a line break, so only a full entry is followed by a blank line.
 pub fn describe(chronogram: Chronogram, rules: Rules, finding: Finding, is_brief: Bool) -> Text {
+  // A chronogram that needs an editor's eye is never shortened.
+  claim entry_lines called == not (is_brief and finding.is_matched_alone())
+
   if is_brief and finding.is_matched_alone() {
     return brief_lines(chronogram, rules, finding).join("\n")
   }
@@ -19,6 +22,11 @@ pub fn describe(chronogram: Chronogram, rules: Rules, finding: Finding, is_brief
 
 // An unknown letter is always reported, even if it rules out only some of the conventions.
 fn brief_lines(chronogram: Chronogram, rules: Rules, finding: Finding) -> List<Text> {
+  claim result.first() == printable(brief_line(chronogram, finding))
+  claim every line in unknown_letters(rules.conventions, finding.puzzle) {
+    result.has(printable(line))
+  }
+
   lines = [brief_line(chronogram, finding)] + unknown_letters(rules.conventions, finding.puzzle)
   lines.map(line => printable(line))
 }
