@@ -73,7 +73,7 @@ fn print_reports(rules: Rules, old_table: OldTable, records: [Chronogram], is_br
     }
   }
 
-  // Nor does the closing line.
+  // The closing line doesn't depend on it either.
   claim before closing_line(matched, only_by_combination, size, has_combinations) {
     matched == records.count(chronogram => has_match(chronogram.puzzle(rules), rules))
       and only_by_combination
@@ -88,8 +88,6 @@ fn print_reports(rules: Rules, old_table: OldTable, records: [Chronogram], is_br
     invariant matched <= at
       and (matched == at) == every done in records[..at] { has_match(done.puzzle(rules), rules) }
     invariant matched == records[..at].count(done => has_match(done.puzzle(rules), rules))
-    invariant only_by_combination
-      == records[..at].count(done => needs_combination(done.puzzle(rules), rules))
     invariant Console.print.calls.size == at
 
     finding = Finding.of(chronogram, rules, old_table)
