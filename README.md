@@ -41,6 +41,40 @@ The exit code is 0 if every chronogram has a match, 1 if some have none, and 2 i
 option can't be used, in which case nothing is counted. It's 3 if the report couldn't be written in
 full, as on a full disk.
 
+## A brief report
+With `--brief`, a chronogram that some declared convention matches alone takes one line: its line in
+the file, its year, the names of all its matches, including any combinations, and its title. One with
+no match keeps its full entry. So does one that matches only by combination, since that fit may be
+chance. The order, the closing line and the exit code are the same as without it.
+
+    tmp/main --brief --table sample/letters.csv --conventions sample/conventions.txt sample/chronograms.csv
+
+Here `...` stands for the rest of a full entry:
+
+    Line 2: 1217 by usual, long-madd, full-te, hamza-alif, hint-head: Bagh o Bahar
+    Line 3: 791 by usual, long-madd, full-te, hamza-alif, hint-head: The death of Hafiz
+    Line 4: 1273 by usual, long-madd, full-te, hamza-alif: The uprising of 1857
+    Line 5: The death of Humayun
+      ...
+      no convention yields 963
+
+    Line 6: 1085 by long-madd: Made up: a long madd
+    Line 7: Made up: a Pashto letter
+      ...
+      no convention yields 1003
+
+    Line 8: Made up: a long madd and a full te
+      ...
+      combinations tried: 1
+
+    5 of 7 chronograms matched, 1 only by combination.
+
+An unknown letter is always reported. So if one rules out some conventions while another matches, its
+line follows the brief one. With a convention `pashto` that values ښ, and a `usual` that doesn't:
+
+    Line 2: 61 by pashto: A Pashto word
+      unknown letter: U+069A ښ rules out usual
+
 ## The editor's files
 All three are UTF-8. Numbers are whole, and may be in Urdu digits.
 
@@ -129,10 +163,14 @@ that no convention matched alone: `5 of 7 chronograms matched, 1 only by combina
   and spelling exactly when the convention departs from the table on a letter that it counts. Nothing
   that the old site counted can change the share of spelling or of the hints. Getting the old site's
   value for each letter is only tested.
-- The report has as many entries as there are chronograms, and a line is made for every match. The
-  run counts as a success exactly when every chronogram has a match, alone or by combination. The
-  text that's printed, the closing line's numbers, and turning that success into an exit code, are
-  only tested.
+- A report, brief or full, has one entry for each chronogram, in the file's order, and then the
+  closing line. A line is made for every match in a full entry. The entries' text is only tested.
+- In a brief report, a full entry is made for exactly the chronograms that no declared convention
+  matches alone. Reading `--brief`, and the names that a brief line gives, are only tested.
+- Brief or full, the matches are found in the same way, and the closing line's numbers count the
+  chronograms that match and those that do only by combination. The run counts as a success exactly
+  when every chronogram has a match, alone or by combination. The closing line's wording, and turning
+  that success into an exit code, are only tested.
 - Once counting has begun, the exit code is 0 or 1 only if the whole report was written.
 
 **Checked on every call:** that Python's stripping took out all twelve vowel marks (NOTES.md lists
@@ -142,5 +180,5 @@ command stops.
 **Also only tested:** which files are accepted, that a hint's digits count only as a whole number,
 reading the lines of the conventions file and the rows of the table, the old module and its sums, and
 the worksheet. Tests compare the command with an independent model, drawn combinations with the same
-mixes declared by hand, and the built program with the old module and with Python's Unicode normal
-forms. The old module's stripping is tried on every code point.
+mixes declared by hand, brief reports with full ones, and the built program with the old module and
+with Python's Unicode normal forms. The old module's stripping is tried on every code point.
