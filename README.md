@@ -126,59 +126,62 @@ conventions. If the file has a `combine` line, the report's closing line also co
 that no convention matched alone: `5 of 7 chronograms matched, 1 only by combination.`
 
 ## How far it's checked
-**Proved,** for files that are accepted:
-- Each row of the chronograms file becomes one chronogram, with its phrase as it was written, its
-  year, and each hint that was found in its cells. Parsing the CSV, splitting a cell into hints,
-  and skipping the spaces and direction marks around a number are only tested.
-- The letters of a phrase or a hint are exactly what was written, once the vowel marks are out,
-  declared encodings are made plain, and ignored characters are left out. Nothing else is lost, added
-  or moved, and a mark stays with the letter before it. Which characters are marks, vowel marks or
-  digits is only tested, but a madd or a hamza (U+0653 to U+0655, U+065F) is never a vowel mark.
-- Writing a declared encoding for its plain one, anywhere in a phrase or in a hint's words, changes
-  no convention's total and no match, nor which combinations are tried, nor whether that text has
-  letters (src/equivalence.stet). That it can't change where a hint starts and ends, or whether it's
-  blank, is a number or is refused for its digits, is only tested.
-- Every phrase, and every hint of words, that's counted has a letter, so no match rests on one that
-  has none. The message and the exit code of that refusal are only tested.
-- The conventions that are tried alone are the ones that were read, each laid over the table. Their
-  matches are exactly those that have a value for every letter and whose total, with the hints, is
-  the year. Handing the rules from their reader to the count is only tested.
-- The combinations that are tried are exactly those that one `combine` line allows, with no clash and
-  no idle member, and each is tried once. Those that yield the year match, and no other mix does.
-  With no `combine` line, none is tried. Their names and their order are only tested.
-- A combination has each value and reading of hints that any member's lines give, whatever their
-  order, and otherwise follows the table. It's totaled and explained as any convention is.
-- If an allowed combination with no clash yields the year, then it matches, or a part of it does that
-  has the same cells (src/mixing.stet).
-- No two conventions have the same name, and none is named `table`. That each name is printed over
-  its own column is only tested.
-- A convention has no total if it lacks a value for any letter of the phrase or a hint, and each such
-  letter is in its list of unknown ones. So a written character that it doesn't know, and that isn't
-  a vowel mark, declared or ignored, is in that list and prevents its match (src/unknowns.stet).
-  Printing the list is only tested.
-- Each match's causes add up to the gap between the old site's sum and the year. The encoding's share
-  is the phrase by the table, less the old sum. The hints' share is their value by the table, as the
-  convention reads them. The spelling's is what the convention's own values change.
-- An encoding accident is named exactly when the old site's value for some letter isn't the table's,
-  and spelling exactly when the convention departs from the table on a letter that it counts. Nothing
-  that the old site counted can change the share of spelling or of the hints. Getting the old site's
-  value for each letter is only tested.
-- A report, brief or full, has one entry for each chronogram, in the file's order, and then the
-  closing line. A line is made for every match in a full entry. The entries' text is only tested.
-- In a brief report, a full entry is made for exactly the chronograms that no declared convention
-  matches alone. Reading `--brief`, and the names that a brief line gives, are only tested.
-- Brief or full, the matches are found in the same way, and the closing line's numbers count the
-  chronograms that match and those that do only by combination. The run counts as a success exactly
-  when every chronogram has a match, alone or by combination. The closing line's wording, and turning
-  that success into an exit code, are only tested.
+The proofs cover the counting. **The steps before and after it are only tested,** and every rule
+below relies on them:
+- **Reading:** the options, which files are accepted, the CSV, the table's rows and the lines of the
+  conventions file, and that all that was read reaches the count.
+- **Telling what's in a cell:** where each hint starts and ends, whether it's blank, a number or
+  refused for its digits, and that equivalent encodings agree on those.
+- **Kinds of character:** which are marks, vowel marks, digits, spaces or direction marks.
+- **The old site's sums,** and its value for each letter.
+- **What's printed:** that an entry shows every match and unknown letter that was found, a brief line's
+  text, the worksheet and its headings, the names and order of combinations, and all wording.
+- **Which exit code** goes with a success, a missing match or a refused file.
+
+**Proved** of the text:
+- Each row that's read becomes one chronogram, with its phrase as written, its year and its hints.
+- The letters that are counted are those that were written, in their plain encodings, without vowel
+  marks or ignored characters. Nothing else is lost, added or moved.
+- Any other mark stays with the letter before it. A madd or a hamza (U+0653 to U+0655, U+065F) is
+  never taken for a vowel mark.
+- In a phrase or a hint's words, encodings that are declared equivalent give the same letters, totals
+  and matches, and the same combinations are tried (src/equivalence.stet).
+- No match rests on a phrase, or a hint of words, that has no letters.
+
+**Proved** of the matches:
+- Each convention counts by its own lines, and otherwise by the table. It matches exactly when it has
+  a value for every letter and its total, with the hints, is the year.
+- A letter that a convention has no value for, in the phrase or a hint, is found as unknown and leaves
+  that convention with no total (src/unknowns.stet).
+- No two conventions have the same name, and none is named `table`.
+- A combination counts as one convention with all its members' lines would, whatever their order.
+- A combination is tried, once, if a `combine` line allows it and it has no clash or idle member. It
+  matches exactly when it yields the year. No other mix is tried or matches.
+- No match is lost to an idle member. If a combination that's skipped for one would yield the year, a
+  part of it that counts every letter and number alike matches (src/mixing.stet).
+
+**Proved** of the causes:
+- A match's causes add up to the gap between the old site's sum and the year.
+- An encoding accident is a cause exactly when the old site and the table differ on a letter of the
+  phrase. Its share is the phrase's sum by the table, less the old site's.
+- Spelling is a cause exactly when the convention departs from the table on a letter that it counts.
+  Its share is what those departures change.
+- The hints' share is their value by the table, as the convention reads them.
+- Nothing that the old site counted can change the share of spelling or of the hints.
+
+**Proved** of the report, brief or full:
+- Each chronogram that reaches the count gets one entry, in order, and then comes the closing line.
+- `--brief` doesn't change how a chronogram is counted. It chooses the short form exactly when a
+  declared convention matches alone.
+- The numbers that go into the closing line are right: how many chronograms there are, how many match,
+  and how many do so only by combination.
+- The outcome is a success exactly when every chronogram has a match, alone or by combination.
 - Once counting has begun, the exit code is 0 or 1 only if the whole report was written.
 
 **Checked on every call:** that Python's stripping took out all twelve vowel marks (NOTES.md lists
 them) and changed nothing else, and that Python gave one old value for each letter. Otherwise the
 command stops.
 
-**Also only tested:** which files are accepted, that a hint's digits count only as a whole number,
-reading the lines of the conventions file and the rows of the table, the old module and its sums, and
-the worksheet. Tests compare the command with an independent model, drawn combinations with the same
-mixes declared by hand, brief reports with full ones, and the built program with the old module and
-with Python's Unicode normal forms. The old module's stripping is tried on every code point.
+**The tests** compare the command with an independent model, drawn combinations with the same mixes
+declared by hand, brief reports with full ones, and the built program with the old module and with
+Python's Unicode normal forms. The old module's stripping is tried on every code point.
