@@ -1150,3 +1150,60 @@ test "a brief report is the full one with its plain matches shortened" (drawn: L
     expect brief == CommandResult { ..full, stdout: entries.map(shortened).join("") + closing_line }
   })
 }
+
+// ## Ditto marks
+
+const short_conventions = """
+  same U+0627+0653 U+0622
+  same U+06CC+0654 U+0626
+  same U+0644+0627 U+FEFB U+FEFC
+  ignore U+0020 U+000A U+0614
+  convention usual
+  convention madd
+  value 2 آ
+  """
+
+const with_source = "title,phrase,year,add,subtract,source"
+
+fn refused_for_ditto(place: Str) -> CommandResult {
+  refused("{place}: " + `a bare " may have swallowed a row here, so write a ditto mark as """"`)
+}
+
+test "two bare ditto marks can't swallow a chronogram" with scenarios {
+  records = each(
+    "{with_source}\nA,باغ,1003,,,Diwan\nB,جا,4,,,\"\nC,دل,99,,,\"\n",
+    "title,phrase,year,add,subtract\r\nA,باغ,1003,,\r\n\" ,جا,4,,\r\n\",دل,34,,\r\n",
+  )
+  with_sample(() => {
+    write_file("records", records)
+    expect run_command(each("", "--brief ") + arguments) == refused_for_ditto("records:3")
+  })
+}
+
+test "two bare ditto marks can't swallow a row of the table" with scenarios {
+  with_sample(() => {
+    write_file("letters", "letter,value,note\nا,1,abjad\nب,2,\"\nج,3,\"\n")
+    expect run_on("A,ا,1,,") == refused_for_ditto("letters:3")
+  })
+}
+
+test "quoted ditto marks, and other cells of several lines, are accepted" with scenarios {
+  records = [
+    with_source,
+    `A,باغ,1003,,,"Diwan, Lucknow, 1880, part 2, page 4, line 9`,
+    `Tazkira, Delhi"`,
+    `"""",جا,4,,,""""`,
+    `"""","`,
+    `دل",34,,,", and others"`,
+  ]
+  with_sample(() => {
+    write_file("conventions", short_conventions)
+    write_file("records", records.join("\n"))
+    expect run_command("--brief {arguments}") == printed(0, [
+      "Line 2: 1003 by usual, madd: A",
+      `Line 4: 4 by usual, madd: "`,
+      `Line 5: 34 by usual, madd: "`,
+      "3 of 3 chronograms matched.",
+    ])
+  })
+}
