@@ -20,3 +20,43 @@ test "any cells that are written read back" (cells: List<(Text, Text)>) {
 }
 
 expect read("a,note,note\n", ["a"]) fails Mistake { line: 1, .. }
+
+// A cell as it's typed by hand.
+table Typed    | text: Str {
+  word         | "x"
+  ditto        | `"`
+  empty        | ""
+  spaced_ditto | `"  `
+  padded_ditto | "\"\u{a0}\t"
+  quoted_ditto | `""""`
+}
+
+// The first row is the header. Its cells are all spare, so that any of them may be a ditto mark.
+fn keeps_every_row_or_refuses(typed: [List<Typed>], line_ending: Str) -> Bool {
+  text = typed.map(row => row.map(cell => cell.text).join(",") + line_ending).join("")
+  rows = read(text, []) catch Mistake(_) { return true }
+  rows.size == typed.size - 1
+}
+
+test "no row is lost between ditto marks, wherever they stand in three rows" {
+  width = each(2..=4)
+  line_ending = each("\n", "\r\n")
+  for dittos in 0..1 << (3 * width) {
+    typed = List.filled_by(3, row => List.filled_by(width, column => {
+      if ((dittos >> (row * width + column)) & 1) == 1 { Typed.ditto } else { Typed.empty }
+    }))
+
+    expect keeps_every_row_or_refuses(typed, line_ending)
+  }
+}
+
+test "no row is lost between ditto marks, however they're typed" (
+  first: Typed,
+  between: [(Typed, Typed); 2],
+  last: Typed,
+) {
+  var typed: List<List<Typed>> = [[:empty, :empty], [:word, first]]
+  for (left, right) in between { typed.push([left, right]) }
+  typed.push([:word, last])
+  expect keeps_every_row_or_refuses(typed, each("\n", "\r\n", "\n\n"))
+}
