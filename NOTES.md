@@ -23,6 +23,7 @@
 10. A conventions file with no `combine` line gives a report with no trace of combinations.
 11. `--brief` changes no chronogram's matches, nor the closing line, nor the exit code.
 12. Every chronogram appears in a brief report exactly once, in the file's order.
+13. No row is lost between two bare ditto marks without a refusal.
 
 ## Other rules
 - Each declared convention is tried as a whole. Conventions are mixed only as a `combine` line allows,
@@ -66,6 +67,8 @@
 - A year, a value or a hint's number can be from 0 to 4,294,967,295. A blank phrase is refused.
 - A line of the conventions file ends at any of Unicode's line breaks, including a lone CR.
 - A CSV file needs all of its columns, and any others are skipped. No two may have the same name.
+- The limit on cells that may have come from ditto marks holds in the header too. Its spaces are any of
+  Unicode's, such as a tab or U+00A0. The refusal gives the line where the cell's row starts.
 - Characters that a terminal would act on, such as line breaks and direction marks, are shown as
   `<U+200F>`. Otherwise a phrase is printed exactly as it was recorded.
 - In the worksheet's heading alone, one real U+200E follows each name that has a character outside

@@ -78,6 +78,11 @@ line follows the brief one. With a convention `pashto` that values ښ, and a `us
 ## The editor's files
 All three are UTF-8. Numbers are whole, and may be in Urdu digits.
 
+In both CSV files, **write a ditto mark as `""""`**, as a spreadsheet does when it saves one. Two bare
+`"` are the quotes of one cell, which swallows the rows between them. So a file is refused if a cell,
+in any column, holds both a comma (U+002C) and a line break (LF or CR), and starts with one of those
+after any spaces. Other cells may have several lines.
+
 **The table** is the one that the old module reads: CSV with the columns `letter` and `value`.
 
 **The chronograms** are CSV with the columns `title`, `phrase`, `year`, `add` and `subtract`. The

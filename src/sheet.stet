@@ -6,9 +6,40 @@ pub type Row { pub readonly line: Int, cells: Map<Text, Text> }
 
 // The header has to name each of `columns`. Any others are skipped.
 pub fn read(text: Str, columns: [Str]) -> List<Row> {
+  check_no_row_is_swallowed(text)
   read_rows(text, columns) catch csv.ParseError(e) {
     fail Mistake { line: e.line, message: "{e.kind.message()}" }
   }
+}
+
+// To CSV, two bare ditto marks are the quotes of one cell, whatever rows lie between them. This has
+// its own pass, so that it sees the header and rows of the wrong length too.
+fn check_no_row_is_swallowed(text: Str) {
+  var reader = csv.reader(text, ',')
+  loop {
+    has_row = reader.next() catch csv.ParseError(_) { return }  // `read_rows` reports it.
+    if not has_row { return }
+    if reader.row.any(cell => holds_a_row(cell)) {
+      fail Mistake {
+        line: reader.line,
+        message: `a bare " may have swallowed a row here, so write a ditto mark as """"`,
+      }
+    }
+  }
+}
+
+fn holds_a_row(cell: Str) -> Bool {
+  may_follow_ditto(cell) and cell.has(',') and (cell.has('\n') or cell.has('\r'))
+}
+
+// Apart from spaces, what follows a ditto mark is the end of its cell or of its row.
+fn may_follow_ditto(cell: Str) -> Bool {
+  for char in cell.chars {
+    if char is ',' | '\n' | '\r' { return true }
+    if not char.is_space() { return false }
+  }
+
+  false
 }
 
 fn read_rows(text: Str, columns: [Str]) -> List<Row> {

@@ -14,10 +14,46 @@ test "any cells that are written read back" (cells: List<(Text, Text)>) {
   var writer = csv.Writer.for_programs(',')
   writer.write_row(["a", "b"])
   for (a, b) in cells { writer.write_row([a, "\r\n{b}"]) }
-  rows = read(writer.take_text(), ["b", "a"])
+  text = writer.take_text()
+  if cells.any(((a, b)) => is_ruled_out(a) or is_ruled_out("\r\n{b}")) {
+    expect refusal(text).contains("ditto")
+    return
+  }
+
+  rows = read(text, ["b", "a"])
   expect rows.map(row => (copy row.cell("a"), copy row.cell("b")))
     == cells.map(((a, b)) => (a, "\r\n{b}"))
 }
+
+// README.md's limit on a cell.
+fn is_ruled_out(cell: Str) -> Bool {
+  chars = cell.char_list().filter(char => char is '\n' | '\r' or not char.is_space())
+  chars.has(',') and (chars.has('\n') or chars.has('\r')) and chars[0] is ',' | '\n' | '\r'
+}
+
+fn refusal(text: Str) -> Text {
+  _ = read(text, ["a"]) catch Mistake(mistake) { return "{mistake.line}: {mistake.message}" }
+  "accepted"
+}
+
+test "a cell is refused if it has a comma and a line break, and starts with either" {
+  cell = each("", " ", "\t\u{a0} ") + each(",\n", "\n,", ",x\ry", "\rx,y", "\r\nx,y")
+  (before, after, line) = each(
+    ("a,b\n\"x\ny\",", "", 2),    // The row starts on an earlier line than the cell.
+    ("a,,\nx,y,z\nx,y,", "", 3),  // Its column has no name.
+    ("a,b\nx,y,", ",z", 2),       // Its row is too long.
+    ("a,b,c\n", "", 2),           // Its row is too short.
+    ("a,", "", 1),                // It's in the header.
+  )
+  expect refusal("{before}\"{cell}\"{after}\n").starts_with("{line}: a bare")
+}
+
+test "any other cell of several lines is accepted" {
+  cell = each("\n", " \nx", "x,\ny", "x\n,y", "\n\u{60c}x", "\u{60c}\n,", ",\u{2028}", `""` + ",\n")
+  expect refusal("a,b\n\",\",\"{cell}\"\n") == "accepted"
+}
+
+expect refusal("b;c\nx;\"y\"\n") == "1: the header has no column named a"
 
 expect read("a,note,note\n", ["a"]) fails Mistake { line: 1, .. }
 
