@@ -4,6 +4,10 @@
 - **May `--brief` leave out a letter that only some conventions know?** A chronogram can match under
   one convention while an unknown letter rules out others. `--brief` is meant to give it one line, but
   rule 3 says that the letter is reported. So for now, its `unknown letter:` lines follow that line.
+- **May a row be refused for ditto marks that no one cell gives away?** Under eight columns, the lines
+  `A,باغ,1003,,,",","` and `",",99,,,Diwan,Mir,"` are one row to CSV, yet no cell has both a comma and a
+  line break. Other cells are meant to stay accepted, but rule 13 forbids the loss. So for now, a row is
+  refused if each of its lines would be a whole row with the quotes taken as ditto marks.
 
 ## Rules that must always hold
 1. The poet's text is never altered to make a sum fit. Only vowel marks are left out of the count.

@@ -1180,6 +1180,14 @@ test "two bare ditto marks can't swallow a chronogram" with scenarios {
   })
 }
 
+test "ditto marks that pair up across the end of a row can't swallow the next" with scenarios {
+  records = ["{with_source},poet,page", `A,باغ,1003,,,",","`, `",",99,,,Diwan,Mir,"`]
+  with_sample(() => {
+    write_file("records", records.join("\n"))
+    expect run_command(arguments) == refused_for_ditto("records:2")
+  })
+}
+
 test "two bare ditto marks can't swallow a row of the table" with scenarios {
   with_sample(() => {
     write_file("letters", "letter,value,note\nا,1,abjad\nب,2,\"\nج,3,\"\n")

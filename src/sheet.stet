@@ -19,7 +19,7 @@ fn check_no_row_is_swallowed(text: Str) {
   loop {
     has_row = reader.next() catch csv.ParseError(_) { return }  // `read_rows` reports it.
     if not has_row { return }
-    if reader.row.any(cell => holds_a_row(cell)) {
+    if reader.row.any(cell => holds_a_row(cell)) or is_several_rows(reader.row) {
       fail Mistake {
         line: reader.line,
         message: `a bare " may have swallowed a row here, so write a ditto mark as """"`,
@@ -30,6 +30,14 @@ fn check_no_row_is_swallowed(text: Str) {
 
 fn holds_a_row(cell: Str) -> Bool {
   may_follow_ditto(cell) and cell.has(',') and (cell.has('\n') or cell.has('\r'))
+}
+
+// One row's last ditto mark can also pair with the next row's first, so that the line break and the
+// commas fall in different cells. Each of the lines then has enough commas for a whole row.
+fn is_several_rows(cells: [Text]) -> Bool {
+  typed = cells.map(cell => if may_follow_ditto(cell) { "\"{cell}\"" } else { "" }).join(",")
+  lines = typed.lines().filter(line => not line.is_empty())
+  lines.size > 1 and lines.all(line => line.count(",") >= cells.size - 1)
 }
 
 // Apart from spaces, what follows a ditto mark is the end of its cell or of its row.
