@@ -8,6 +8,8 @@
   `A,باغ,1003,,,",","` and `",",99,,,Diwan,Mir,"` are one row to CSV, yet no cell has both a comma and a
   line break. Other cells are meant to stay accepted, but rule 13 forbids the loss. So for now, a row is
   refused if each of its lines would be a whole row with the quotes taken as ditto marks.
+- **Should a direction mark after a ditto mark be skipped, as a space is?** The owner named only spaces,
+  but a `"` that's followed by an unseen U+200F swallows a row just the same. So for now, it's skipped.
 
 ## Rules that must always hold
 1. The poet's text is never altered to make a sum fit. Only vowel marks are left out of the count.

@@ -81,8 +81,8 @@ All three are UTF-8. Numbers are whole, and may be in Urdu digits.
 In both CSV files, **write a ditto mark as `""""`**, as a spreadsheet does when it saves one. Two bare
 `"` are the quotes of one cell, which swallows the rows between them. So a file is refused if a cell,
 in any column, holds both a comma (U+002C) and a line break (LF or CR), and starts with one of those
-after any spaces. It's also refused if one row would be several whole rows with its quotes taken as
-ditto marks. Any other cell may have several lines.
+after any spaces or direction marks. It's also refused if one row would be several whole rows with its
+quotes taken as ditto marks. Any other cell may have several lines.
 
 **The table** is the one that the old module reads: CSV with the columns `letter` and `value`.
 

@@ -36,7 +36,7 @@ fn is_direction_mark(char: Char) -> Bool {
   char is '\u{61c}' | '\u{200e}' | '\u{200f}' | '\u{202a}'..='\u{202d}' | '\u{2066}'..='\u{2069}'
 }
 
-fn is_padding(char: Char) -> Bool { char.is_space() or is_direction_mark(char) }
+pub fn is_padding(char: Char) -> Bool { char.is_space() or is_direction_mark(char) }
 
 // Returns the text without the spaces and direction marks at its ends.
 pub fn unpadded(text: Str) -> Str { unicode.trim_where(text, is_padding) }

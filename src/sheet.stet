@@ -1,6 +1,6 @@
 // Reads a CSV file that has a header, and keeps each row's line number for messages.
 import csv
-import ./notation { Mistake }
+import ./notation { Mistake, is_padding }
 
 pub type Row { pub readonly line: Int, cells: Map<Text, Text> }
 
@@ -40,11 +40,11 @@ fn is_several_rows(cells: [Text]) -> Bool {
   lines.size > 1 and lines.all(line => line.count(",") >= cells.size - 1)
 }
 
-// Apart from spaces, what follows a ditto mark is the end of its cell or of its row.
+// The next thing to be seen after a ditto mark is the end of its cell or of its row.
 fn may_follow_ditto(cell: Str) -> Bool {
   for char in cell.chars {
     if char is ',' | '\n' | '\r' { return true }
-    if not char.is_space() { return false }
+    if not is_padding(char) { return false }
   }
 
   false

@@ -27,7 +27,7 @@ test "any cells that are written read back" (cells: List<(Text, Text)>) {
 
 // README.md's limit on a cell.
 fn is_ruled_out(cell: Str) -> Bool {
-  chars = cell.char_list().filter(char => char is '\n' | '\r' or not char.is_space())
+  chars = cell.char_list().filter(char => char is '\n' | '\r' or not is_padding(char))
   chars.has(',') and (chars.has('\n') or chars.has('\r')) and chars[0] is ',' | '\n' | '\r'
 }
 
@@ -37,7 +37,7 @@ fn refusal(text: Str) -> Text {
 }
 
 test "a cell is refused if it has a comma and a line break, and starts with either" {
-  cell = each("", " ", "\t\u{a0} ") + each(",\n", "\n,", ",x\ry", "\rx,y", "\r\nx,y")
+  cell = each("", " ", "\t\u{a0} ", "\u{200f}") + each(",\n", "\n,", ",x\ry", "\rx,y", "\r\nx,y")
   (before, after, line) = each(
     ("a,b\n\"x\ny\",", "", 2),    // The row starts on an earlier line than the cell.
     ("a,,\nx,y,z\nx,y,", "", 3),  // Its column has no name.
@@ -64,6 +64,7 @@ table Typed    | text: Str {
   empty        | ""
   spaced_ditto | `"  `
   padded_ditto | "\"\u{a0}\t"
+  marked_ditto | "\"\u{200f}"
   quoted_ditto | `""""`
 }
 
