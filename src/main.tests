@@ -1215,3 +1215,35 @@ test "quoted ditto marks, and other cells of several lines, are accepted" with s
     ])
   })
 }
+
+// ## A row of the table for a character that stands for several letters
+
+const ye_as_two = "same U+06CC+0654+06D2 U+06D3\n{short_conventions}"
+
+test "such a row counts for the old site alone, on the first letter" with scenarios {
+  with_sample(() => {
+    write_file("conventions", ye_as_two)
+    expect run_on("Went,گ\u{6d3},40,,") == printed(0, [
+      "Line 2: Went",
+      "  phrase: گ\u{6d3}",
+      "  year: 40",
+      "            old site  table  usual  madd",
+      "    phrase        20     20     20    20            U+06AF گ",
+      "                  10     10     10    10            U+06D3 \u{6d3}",
+      "                   0     10     10    10  encoding  (in the ligature) ے",
+      "    total         30     40     40    40",
+      "    off by       -10      0      0     0",
+      "  match: usual (old site 30, encoding accident +10)",
+      "  match: madd (old site 30, encoding accident +10)",
+      "",
+      "1 of 1 chronogram matched.",
+    ])
+  })
+}
+
+test "a convention still can't value such a character" with scenarios {
+  with_sample(() => {
+    write_file("conventions", "{ye_as_two}\nvalue 20 U+06D3")
+    expect run_on("Went,گ\u{6d3},40,,") == refused("conventions:9: \"\u{6d3}\" isn't one letter")
+  })
+}
