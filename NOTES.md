@@ -14,7 +14,8 @@
 ## Rules that must always hold
 1. The poet's text is never altered to make a sum fit. Only vowel marks are left out of the count.
 2. Encodings that the editor declares equivalent have the same value, wherever they stand. They get
-   the same totals and matches, and are refused alike.
+   the same totals and matches, and are refused alike. The one exception is that the table may have a
+   row for a character that stands for several letters, and not for those letters spelled out.
 3. An unknown letter is reported and prevents a match. It never passes for zero. That holds in a
    brief report too.
 4. Every declared convention that yields the recorded year is shown, and no other is shown as a match.
@@ -30,6 +31,7 @@
 11. `--brief` changes no chronogram's matches, nor the closing line, nor the exit code.
 12. Every chronogram appears in a brief report exactly once, in the file's order.
 13. No row is lost between two bare ditto marks without a refusal.
+14. The old site's sum is what the site gives with the same table, whatever is declared.
 
 ## Other rules
 - Each declared convention is tried as a whole. Conventions are mixed only as a `combine` line allows,
@@ -63,7 +65,10 @@
   digit can be equivalent only to the same digit. A plain encoding of several characters can't be a
   number, hold a semicolon, or start or end with a space or a direction mark.
 - The table, or one convention, is refused if it gives two values to a letter in any of its encodings,
-  or gives one to an ignored character or to several letters at once, such as a declared ligature.
+  or gives one to an ignored character or to several letters that are spelled out.
+- A row for a character that stands for several letters is refused if the character has another value
+  or any ignored part. Two such characters may differ in value, even if they stand for the same
+  letters. No convention can value one.
 - A letter that only a convention values is worth 0 by the table when a match is explained, so its
   whole value is put down to spelling. That holds even if the old site counted its base, since the
   share of spelling mustn't depend on how a letter was typed. So with `value 1 U+0627+0654`, the old

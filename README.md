@@ -84,7 +84,9 @@ in any column, holds both a comma (U+002C) and a line break (LF or CR), and star
 after any spaces or direction marks. It's also refused if one row would be several whole rows with its
 quotes taken as ditto marks. Any other cell may have several lines.
 
-**The table** is the one that the old module reads: CSV with the columns `letter` and `value`.
+**The table** is the one that the old module reads: CSV with the columns `letter` and `value`. It may
+have a row for a character that's declared to stand for several letters. That counts toward the old
+site's sum alone, on the first of those letters, and everything else counts the letters themselves.
 
 **The chronograms** are CSV with the columns `title`, `phrase`, `year`, `add` and `subtract`. The
 last two hold the hints, if any. Each is words or a number, with `;` or `؛` between them.

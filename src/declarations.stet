@@ -188,14 +188,21 @@ fn outside_convention(line: Int) -> Mistake {
 // Returns the letter that these characters encode, if it's one that may be given a value.
 pub fn Declarations.countable_letter(self, chars: [Char], line: Int) -> Letter {
   letter = @one_letter(chars, line)
-  if without_ignored(letter, @ignored) != letter {
-    fail Mistake {
-      line,
-      message: "{code_points(chars)} is ignored, in whole or in part, so it can't have a value",
-    }
-  }
-
+  if without_ignored(letter, @ignored) != letter { fail valued_though_ignored(chars, line) }
   letter
+}
+
+pub fn Declarations.check_nothing_is_ignored(self, chars: [Char], line: Int) {
+  if @encodings.letters(chars).any(letter => letter.any(char => @ignored.has(char))) {
+    fail valued_though_ignored(chars, line)
+  }
+}
+
+fn valued_though_ignored(chars: [Char], line: Int) -> Mistake {
+  Mistake {
+    line,
+    message: "{code_points(chars)} is ignored, in whole or in part, so it can't have a value",
+  }
 }
 
 fn Declarations.one_letter(self, chars: [Char], line: Int) -> Letter {

@@ -45,6 +45,11 @@ pub fn Encodings.letters(self, text: [Char]) -> List<Letter> {
   split_letters(text.flat_map(char => @plain(char)))
 }
 
+// Returns true for one character that's declared to stand for several letters.
+pub fn Encodings.is_ligature(self, text: [Char]) -> Bool {
+  text.size == 1 and @letters(text).size > 1
+}
+
 // A mark belongs to the letter before it. So alif with madd is never counted as a bare alif.
 fn split_letters(text: [Char]) -> List<Letter> {
   claim result == letters_in(text)

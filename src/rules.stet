@@ -39,11 +39,17 @@ pub fn Rules.read(table_text: Str, declarations: Declarations) -> Rules {
       and result.are_as_declared()
   }
 
-  var table_values = Values()
+  // A ligature's row counts for the old site alone, so its value is kept only to find a second one.
+  var table_values = Values(), ligature_values = Values()
   for row in sheet.read(table_text, ["letter", "value"]) {
-    letter = declarations.countable_letter(row.cell("letter").char_list(), row.line)
-    value = read_number(unicode.trim(row.cell("value")), row.line)
-    set_value(edit table_values, letter, value, row.line)
+    chars = row.cell("letter").char_list()
+    if declarations.encodings.is_ligature(chars) {
+      declarations.check_nothing_is_ignored(chars, row.line)
+      set_value(edit ligature_values, chars, value_in(row), row.line)
+    } else {
+      letter = declarations.countable_letter(chars, row.line)
+      set_value(edit table_values, letter, value_in(row), row.line)
+    }
   }
 
   Rules {
@@ -55,6 +61,8 @@ pub fn Rules.read(table_text: Str, declarations: Declarations) -> Rules {
     combinable: declarations.combinable,
   }
 }
+
+fn value_in(row: sheet.Row) -> u32 { read_number(unicode.trim(row.cell("value")), row.line) }
 
 fn over_table(declared: Declared, table_values: Values) -> Convention {
   claim is_as_declared(result, declared, table_values)

@@ -41,6 +41,29 @@ test "a table may list equivalent encodings only with the same value" {
   expect Rules.read("letter,value\nk,20\nq,30\n", declarations) fails Mistake { line: 3, .. }
 }
 
+test "a ligature's row gives no letter a value" {
+  declarations = Declarations.read("same la L M\nconvention a")
+  rules = Rules.read("letter,value\nl,30\nL,31\nL,31\nM,5\n", declarations)
+  expect rules.table_values.keys() == [['l']] and rules.conventions[0].values.values() == [30]
+}
+
+test "a ligature's row is refused if it's spelled out, has a second value or has an ignored part" {
+  declarations = Declarations.read("same la L\nsame l-a M\nignore -\nconvention a")
+  (row, message) = each(
+    ("la,31", `"la" isn't one letter`),
+    ("LL,62", `"LL" isn't one letter`),
+    ("L,30", "U+004C, in this encoding or another, is already worth 31"),
+    ("L,x", `"x" isn't a whole number`),
+    ("M,31", "U+004D is ignored, in whole or in part, so it can't have a value"),
+  )
+  _ = Rules.read("letter,value\nL,31\n{row}\n", declarations) catch Mistake(mistake) {
+    expect mistake == Mistake { line: 3, message }
+    return
+  }
+
+  panic("the row was accepted")
+}
+
 test "a row has to have one countable letter and a number" {
   row = each(",1", "ab,1", "a,", "a,-1", "\u{670},1", " ,1")
   expect Rules.read("letter,value\n{row}\n", Declarations.read(sample.conventions)) fails Mistake {
