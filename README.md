@@ -111,6 +111,11 @@ which. So the sample leaves it as an unknown letter, and offers two `same` lines
 the alif (66) and without it (65). One reading holds for a whole run, so an archive that uses both
 needs those words spelled out.
 
+Likewise, ۓ (U+06D3) is often typed for the two letters ئے. The sample reads it as one letter (10), as
+Unicode does, and offers the other reading (20) in a comment. Under that, گۓ is 40, which is explained
+as `old site 30, encoding accident +10`, and ے followed by U+0654 is unknown until it has its own row.
+Here too, one reading holds for a whole run.
+
 ## Combinations
 A poet's choices are independent, so the sample ends with
 `combine long-madd full-te hamza-alif hint-head`. A combination counts as one convention would that

@@ -14,6 +14,10 @@ same U+06CC+0654 ئ
 same U+06D2+0654 ۓ
 same U+06C1+0654 U+06C2 U+06C0
 
+# U+06D3 is often typed for two letters: ye with hamza, and then bari ye (20 in all). If the whole
+# archive uses it so, remove its line above, and take the first # off this one.
+# same U+06CC+0654+06D2 U+06D3
+
 # Ligatures, as in text that was copied from a PDF.
 same U+0644+0627 U+FEFB U+FEFC
 same U+0644+0627+0653 U+FEF5 U+FEF6

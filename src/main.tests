@@ -1241,7 +1241,20 @@ test "such a row counts for the old site alone, on the first letter" with scenar
   })
 }
 
-test "a convention still can't value such a character" with scenarios {
+test "the sample reads U+06D3 as one letter, and offers to read it as two" with scenarios {
+  with_sample(() => {
+    expect labeled(run_on("A,گ\u{6d3},30,,"), "match")[0] == "usual (old site 30)"
+    as_two = sample.conventions
+      .replace("same U+06D2+0654 \u{6d3}\n", "")
+      .replace("# same U+06CC", "same U+06CC")
+    write_file("conventions", as_two)
+    expect labeled(run_on("A,گ\u{6d3},40,,"), "match")[0]
+      == "usual (old site 30, encoding accident +10)"
+    expect labeled(run_on("A,گے\u{654},30,,"), "unknown letter").size == 1
+  })
+}
+
+test "a convention can't value such a character" with scenarios {
   with_sample(() => {
     write_file("conventions", "{ye_as_two}\nvalue 20 U+06D3")
     expect run_on("Went,گ\u{6d3},40,,") == refused("conventions:9: \"\u{6d3}\" isn't one letter")
