@@ -253,6 +253,14 @@ test "a convention can't be named table" with scenarios {
   })
 }
 
+test "two pairs on one value line are refused" with scenarios {
+  with_sample(() => {
+    write_file("conventions", "{short_conventions}\nconvention pairs\nvalue 1 ء 2 آ")
+    expect run_on("Water,آب,3,,")
+      == refused(`conventions:9: "2" has a digit, but a "value" line takes just one number`)
+  })
+}
+
 test "a hint's digits can't be lost to a line that ignores them or values them" with scenarios {
   with_sample(() => {
     (digits, message) = each(
