@@ -26,6 +26,7 @@ pub data Declarations {
 
 pub fn Declarations.read(text: Str) -> Declarations {
   claim if succeeds { have_own_names(result.conventions) }
+  claim if succeeds { value_no_digit(result.conventions) }
 
   var declarations = Declarations { encodings: Encodings.new(), ignored: Set(), conventions: [] }
   for index, line in split_lines(text.trim_prefix("\u{feff}")) {
@@ -240,5 +241,12 @@ spec fn have_own_names(conventions: [Declared]) -> Bool {
   every at, convention in conventions {
     convention.name != table_column
       and every earlier in 0..at { conventions[earlier].name != convention.name }
+  }
+}
+
+// No number on a convention's lines has been taken for a letter, in any encoding.
+spec fn value_no_digit(conventions: [Declared]) -> Bool {
+  every convention in conventions {
+    every letter, _ in convention.variants { not letter.any(unicode.is_digit) }
   }
 }

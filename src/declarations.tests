@@ -33,6 +33,27 @@ test "equivalent encodings can't be given different values" {
     == "4: U+006B, in this encoding or another, is already worth 20"
 }
 
+test "a digit of any script is refused among a value line's letters" {
+  for code in 0..=0x1ffff {
+    digit = Char.of(u32(code)) else continue
+    if not unicode.is_digit(digit) { continue }
+    for word in ["{digit}", code_points([digit])] {
+      expect refusal("convention a;value 1 k {word} q").starts_with("2: \"{word}\" has a digit")
+    }
+  }
+}
+
+test "the digit is what's reported, wherever it stands and whatever else is wrong" {
+  word = each("400", "2q", "U+006B+0032", "2\u{653}", "2\u{64e}", "۲", "3", "M")
+  line = each("value 1 {word}", "value 1 k {word} q", "value 1 k, {word} q")
+  expect refusal("same 2 ۲;same U+0032+0653 M;ignore 3;convention a;{line}")
+    .starts_with("5: \"{word}\" has a digit")
+}
+
+test "the digits of a code point or a comment aren't letters" {
+  expect refusal("convention a;value 12 U+0627+0653 k # 2 q") == "accepted"
+}
+
 test "a line that stripping would defeat is refused" {
   message = "U+0670 has a vowel mark, and those are stripped"
   expect refusal(each("same ا U+0670", "same U+0670 ا", "ignore U+0670")) == "1: {message}"
