@@ -102,7 +102,7 @@ vowel marks and ignored characters are out, as with a lone `؟` or a ditto mark 
 | `same PLAIN CHARACTER...` | Each character is another encoding of PLAIN, which may be a sequence. |
 | `ignore CHARACTER...` | These spaces, signs or marks aren't letters. |
 | `convention NAME` | Starts a convention, which counts by the table apart from the lines below it. The name `table` is reserved. |
-| `value NUMBER LETTER...` | In this convention, these letters have this value. |
+| `value NUMBER LETTER...` | In this convention, these letters have this value. A line has one number, so it's refused if there's a digit among its letters, even as a code point. Only the table may value digits. |
 | `hints READING` | This convention reads hints `whole` (the default), by their `first_letter`, or has them `ignored`. A hint that's a number counts in full unless it's ignored. |
 | `combine NAME NAME...` | Any two or more of these conventions may be combined. A line has up to twelve. If the file has such a line, no convention's name may have a `+`. |
 
@@ -167,6 +167,7 @@ below relies on them:
 - A letter that a convention has no value for, in the phrase or a hint, is found as unknown and leaves
   that convention with no total (src/unknowns.stet).
 - No two conventions have the same name, and none is named `table`.
+- No convention's own lines give a value to a digit, in any encoding.
 - A combination counts as one convention with all its members' lines would, whatever their order.
 - A combination is tried, once, if a `combine` line allows it and it has no clash or idle member. It
   matches exactly when it yields the year. No other mix is tried or matches.

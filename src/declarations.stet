@@ -60,7 +60,7 @@ fn Declarations.add_line(edit self, words: [Str], line: Int) {
     ["same", plain, _, ..] => for word in words[2..] { @add_encoding(word, plain, line) }
     ["ignore", _, ..] => for word in words[1..] { @add_ignored(word, line) }
     ["convention", name] => @add_convention(name, line)
-    ["value", value, _, ..] => for word in words[2..] { @add_variant(word, value, line) }
+    ["value", value, _, ..] => @add_variants(words[2..], value, line)
     ["hints", reading] => @set_hints(reading, line)
     else => fail Mistake {
       line,
@@ -136,8 +136,43 @@ fn Declarations.add_convention(edit self, name: Str, line: Int) {
   @conventions.push(Declared { name, variants: Map() })
 }
 
-fn Declarations.add_variant(edit self, word: Str, value: Str, line: Int) {
-  letter = @countable_letter(read_chars(word, line), line)
+fn Declarations.add_variants(edit self, words: [Str], value: Str, line: Int) {
+  claim if succeeds and value_no_digit(old @conventions) { value_no_digit(@conventions) }
+
+  // The whole line is searched first, so that no other mistake hides a second number.
+  var named = List<List<Char>>()
+  for word in words {
+    invariant every earlier in named { not @has_digit(earlier) }
+
+    chars = read_chars(word, line)
+    if @has_digit(chars) {
+      fail Mistake {
+        line,
+        message: "\"{word}\" has a digit, but a \"value\" line takes just one number",
+      }
+    }
+
+    named.push(chars)
+  }
+
+  for chars in named {
+    invariant identical(@encodings, old @encodings)
+    invariant if value_no_digit(old @conventions) { value_no_digit(@conventions) }
+
+    @add_variant(chars, value, line)
+  }
+}
+
+fn Declarations.has_digit(self, chars: [Char]) -> Bool {
+  @encodings.letters(chars).any(letter => letter.any(unicode.is_digit))
+}
+
+fn Declarations.add_variant(edit self, chars: [Char], value: Str, line: Int) {
+  claim if succeeds and value_no_digit(old @conventions) and not @has_digit(chars) {
+    value_no_digit(@conventions)
+  }
+
+  letter = @countable_letter(chars, line)
   edit convention = @conventions.last() else fail outside_convention(line)
   set_value(edit convention.variants, letter, read_number(value, line), line)
 }

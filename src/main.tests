@@ -263,14 +263,12 @@ test "two pairs on one value line are refused" with scenarios {
 
 test "a hint's digits can't be lost to a line that ignores them or values them" with scenarios {
   with_sample(() => {
-    (digits, message) = each(
-      ("ignore ۱ ۲\nconvention a", `the hint "۱۲۔" has no letters, and isn't a whole number`),
-      (
-        "convention a\nvalue 0 ۱ ۲",
-        `"۱۲۔" isn't a whole number, so its digits wouldn't count as one`,
-      ),
+    (ignored, rows, message) = each(
+      ("۱ ۲", "", `the hint "۱۲۔" has no letters, and isn't a whole number`),
+      ("", "۱,0\n۲,0\n", `"۱۲۔" isn't a whole number, so its digits wouldn't count as one`),
     )
-    write_file("conventions", "ignore U+0020 ۔\n{digits}")
+    write_file("conventions", "ignore U+0020 ۔ {ignored}\nconvention a")
+    write_file("letters", sample.letters + rows)
     expect matches(run_on("A,رستخیز ۱۲,1265,,۱۲")) == ["a"]
     expect run_on("A,رستخیز,1277,,۱۲۔") == refused("records:2: {message}")
     expect run_on("A,رستخیز,1273,,جا۱۲")
@@ -486,10 +484,10 @@ table HintPiece | text: Str {
   direction     | "\u{200f}"
 }
 
-table Digits | lines: Str {
-  unknown    | "convention a"
-  ignored    | "ignore 1 ۲\nconvention a"
-  valued     | "convention b\nconvention a\nvalue 1 1\nvalue 0 ۲"
+table Digits | lines: Str                   | rows: Str {
+  unknown    | "convention a"               | ""
+  ignored    | "ignore 1 ۲\nconvention a"   | ""
+  valued     | "convention b\nconvention a" | "1,1\n۲,0\n"
 }
 
 test "a hint with a digit is a number, has an unknown letter or is refused" (
@@ -502,6 +500,7 @@ test "a hint with a digit is a number, has an unknown letter or is refused" (
   with_sample(() => {
     ignored = "ignore U+0020 U+0614 U+200F ، - ( )"
     write_file("conventions", "same 1 ۱\nsame (1) ⑴\n{ignored}\n{digits.lines}")
+    write_file("letters", sample.letters + digits.rows)
     outcome = run_on("A,ب,2,{hint},")
     is_number = labeled(outcome, "add").any(shown => shown.to_int() is not none)
     if is_number or outcome.stderr.ends_with(" is too large\n") { return }
