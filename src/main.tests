@@ -1342,3 +1342,53 @@ test "the old site's sum is the site's own, whatever is declared" (
     expect totals_of(run_on("A,{spelled_out}ب,0,,"))[1..] == totals[1..]
   })
 }
+
+// ## What the worksheet calls a ligature's letters
+
+test "a mark after a ligature isn't named in place of its last letter" with scenarios {
+  rows = ["Mubtala,مبت\u{fefc}\u{614},473,,", "In a hint,ب,34,\u{fefb}\u{653}\u{614},"]
+  with_sample(() => {
+    write_file("conventions", short_conventions)
+    expect run_on(rows.join("\n")) == printed(0, [
+      "Line 2: Mubtala",
+      "  phrase: مبت\u{fefc}\u{614}",
+      "  year: 473",
+      "            old site  table  usual  madd",
+      "    phrase        40     40     40    40            U+0645 م",
+      "                   2      2      2     2            U+0628 ب",
+      "                 400    400    400   400            U+062A ت",
+      "                   0     30     30    30  encoding  U+FEFC \u{fefc}",
+      "                   0      1      1     1  encoding  (in the ligature) ا",
+      "    total        442    473    473   473",
+      "    off by       -31      0      0     0",
+      "  match: usual (old site 442, encoding accident +31)",
+      "  match: madd (old site 442, encoding accident +31)",
+      "",
+      "Line 3: In a hint",
+      "  phrase: ب",
+      "  add: \u{fefb}\u{653}\u{614}",
+      "  year: 34",
+      "            old site  table  usual  madd",
+      "    phrase         2      2      2     2            U+0628 ب",
+      "    add                  30     30    30            U+FEFB \u{fefb}",
+      "                          1      1     2  spelling  (in the ligature) ا\u{653}",
+      "    total          2     33     33    34",
+      "    off by       -32     -1     -1     0",
+      "  match: madd (old site 2, spelling convention +1, hints +31)",
+      "",
+      "2 of 2 chronograms matched.",
+    ])
+  })
+}
+
+test "what the old site gave to a mark after a ligature stays on the last letter" with scenarios {
+  with_sample(() => {
+    write_file("conventions", short_conventions)
+    write_file("letters", sample.letters + "\u{653},7\n\u{fefb},31\n")
+    expect run_on("A,\u{fefb}\u{653},31,,").stdout.lines()[4..7] == [
+      "    phrase        31     30     30    30  encoding            U+FEFB \u{fefb}",
+      "                   7      1      1     2  encoding, spelling  (in the ligature) ا\u{653}",
+      "    total         38     31     31    32",
+    ]
+  })
+}
