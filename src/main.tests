@@ -1392,3 +1392,38 @@ test "what the old site gave to a mark after a ligature stays on the last letter
     ]
   })
 }
+
+// Returns the name at the end of each letter's row, without its code points.
+fn letter_names(outcome: CommandResult) -> List<Text> {
+  outcome.stdout.lines().filter(line => line.starts_with("    ")).filter_map(line => {
+    if line.cut_text("(in the ligature) ").1 is some(letter) { return "(in the ligature) {letter}" }
+    copy (try (try line.cut_text("U+").1).cut(' ').1)
+  })
+}
+
+// Returns the text in its plain encoding, without its ignored marks.
+fn Setting.as_counted(self, text: Str) -> Text {
+  var plain = copy text
+  for sort in Sort.all { plain = plain.replace(sort.text, @plain(sort)) }
+  if @ignores_pen_name { plain.replace("\u{614}", "") } else { plain }
+}
+
+test "each letter's row names the letter that it counts" (setting: Setting, sorts: List<Sort>)
+    with scenarios {
+  text = sorts.map(sort => sort.text).join("") + "ب"
+  spelled_out = setting.as_counted(text)
+  with_sample(() => {
+    write_file("conventions", setting.conventions())
+    write_file("letters", table_of(Map()))
+    letters = letter_names(run_on("A,{spelled_out},0,{spelled_out},"))
+    names = letter_names(run_on("A,{text},0,{text},"))
+    expect names.size == letters.size and letters.last() == "ب"
+    for at, name in names {
+      if name.strip_prefix("(in the ligature) ") is some(letter) {
+        expect letter == letters[at]
+      } else {
+        expect setting.as_counted(name).starts_with(letters[at])
+      }
+    }
+  })
+}
