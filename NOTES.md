@@ -32,6 +32,7 @@
 12. Every chronogram appears in a brief report exactly once, in the file's order.
 13. No row is lost between two bare ditto marks without a refusal.
 14. The old site's sum is what the site gives with the same table, whatever is declared.
+15. Each letter's row in the worksheet names the letter that it counts.
 
 ## Other rules
 - Each declared convention is tried as a whole. Conventions are mixed only as a `combine` line allows,
@@ -82,6 +83,8 @@
   Unicode's, such as a tab or U+00A0. The refusal gives the line where the cell's row starts.
 - Characters that a terminal would act on, such as line breaks and direction marks, are shown as
   `<U+200F>`. Otherwise a phrase is printed exactly as it was recorded.
+- In the worksheet, each letter of a ligature after its first reads `(in the ligature)`, and then the
+  letter as it's counted: with a madd or hamza that follows, and without ignored marks.
 - In the worksheet's heading alone, one real U+200E follows each name that has a character outside
   ASCII, even if that character is spelled out. It takes no width. A combination's name is one name.
 - With `--brief`, a chronogram that a declared convention matches alone gets one line, which names all

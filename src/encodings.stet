@@ -67,14 +67,19 @@ fn split_letters(text: [Char]) -> List<Letter> {
   letters
 }
 
-// Returns the characters that the text has for each of its letters. A ligature is given for the
-// first of its letters, and the others get none.
-pub fn Encodings.as_written(self, text: [Char]) -> List<List<Char>> {
-  var written = List<List<Char>>()
+// The characters that a text has for one letter. A ligature is given for the first of its letters.
+// The others continue it, and have only the marks that follow it, if any.
+pub data Written { chars: List<Char>, continues_ligature: Bool }
+
+pub fn Encodings.as_written(self, text: [Char]) -> List<Written> {
+  var written = List<Written>()
   for char in text {
     for at, part in @plain(char) {
-      if not is_mark(part) or written.is_empty() { written.push([]) }
-      if at == 0 { written[written.size - 1].push(char) }
+      if not is_mark(part) or written.is_empty() {
+        written.push(Written { chars: [], continues_ligature: at > 0 })
+      }
+
+      if at == 0 { written[written.size - 1].chars.push(char) }
     }
   }
 

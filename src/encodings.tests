@@ -41,8 +41,10 @@ test "declarations that conflict are refused" {
 }
 
 test "each letter is traced to what was written" {
-  expect urdu().as_written([lam_alif, arabic_ye, high_hamza])
-    == [[lam_alif], [], [arabic_ye, high_hamza]]
+  written = urdu().as_written([lam_alif, arabic_ye, high_hamza, lam_alif, madd])
+  expect written.map(letter => letter.chars)
+    == [[lam_alif], [], [arabic_ye, high_hamza], [lam_alif], [madd]]
+  expect written.map(letter => letter.continues_ligature) == [false, true, false, false, true]
 }
 
 test "what was written lines up with the letters, and none of it is lost" (choices: List<u8>) {
@@ -50,5 +52,5 @@ test "what was written lines up with the letters, and none of it is lost" (choic
   text = choices.map(choice => alphabet[Int(choice) % alphabet.size])
   written = urdu().as_written(text)
   expect written.size == urdu().letters(text).size
-  expect written.flat_map(chars => chars) == text
+  expect written.flat_map(letter => letter.chars) == text
 }

@@ -67,7 +67,7 @@ pub fn Finding.of(chronogram: Chronogram, rules: Rules, old_table: OldTable) -> 
 
   puzzle = chronogram.puzzle(rules)
   written = rules.as_written(chronogram.phrase.stripped)
-  old_values = old_table.totals(written.map(chars => text_of(chars)))
+  old_values = old_table.totals(written.map(letter => text_of(letter.chars)))
   tried = combinations.to_try(rules, puzzle)
   combined = combinations.matching(rules, tried, puzzle)
   matches = (matching(rules.conventions, puzzle) + combined).map(convention => Match {

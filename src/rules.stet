@@ -2,7 +2,7 @@
 import unicode
 import ./counting { Convention, Values }
 import ./declarations { Declarations, Declared, set_value, without_ignored }
-import ./encodings { Encodings, Letter, letters_in }
+import ./encodings { Encodings, Letter, Written, letters_in }
 import ./notation { read_number }
 import ./sheet
 import ./verse { Verse, is_mark, without_vowel_marks }
@@ -105,9 +105,9 @@ pub fn Rules.has_known_digit(self, text: [Char]) -> Bool {
 }
 
 // Returns the characters that the text has for each of those letters.
-pub fn Rules.as_written(self, text: [Char]) -> List<List<Char>> {
+pub fn Rules.as_written(self, text: [Char]) -> List<Written> {
   written = @encodings.as_written(text)
-  var counted = List<List<Char>>()
+  var counted = List<Written>()
   for at, letter in @encodings.letters(text) {
     if without_ignored(letter, @ignored) is not none { counted.push(written[at]) }
   }

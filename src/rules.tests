@@ -21,14 +21,15 @@ test "only what the files name is valued, ignored or equivalent" {
 test "ignored characters aren't letters" {
   text: List<Char> = ['\u{643}', ' ', '\u{640}', 'x']
   expect sample.read_rules().letters(text) == [['ک'], ['x']]
-  expect sample.read_rules().as_written(text) == [['\u{643}'], ['x']]
+  expect sample.read_rules().as_written(text).map(letter => letter.chars) == [['\u{643}'], ['x']]
 }
 
 test "an ignored mark leaves its letter to be counted" {
   pen_name: Char = '\u{614}'
   text: List<Char> = [pen_name, 'ب', pen_name, ' ', pen_name, 'ا', pen_name, '\u{653}']
   expect sample.read_rules().letters(text) == [['ب'], ['ا', '\u{653}']]
-  expect sample.read_rules().as_written(text) == [['ب', pen_name], ['ا', pen_name, '\u{653}']]
+  expect sample.read_rules().as_written(text).map(letter => letter.chars)
+    == [['ب', pen_name], ['ا', pen_name, '\u{653}']]
 }
 
 test "a hamza on an ignored kashida isn't ignored with it" {

@@ -7,7 +7,7 @@ import ./chronograms { Chronogram, RecordedHint }
 import ./comparison { is_encoding_accident, is_variant }
 import ./counting { Convention, Sign }
 import ./declarations { table_column }
-import ./encodings { Letter }
+import ./encodings { Letter, Written }
 import ./findings { Finding }
 import ./notation { code_points, printable, text_of }
 import ./rules { Rules }
@@ -152,7 +152,7 @@ fn note(rules: Rules, letter: Letter, is_accident: Bool) -> Text {
 }
 
 // Encodings of one letter look alike, so the code points are given too.
-fn identify(written: [Char], letter: Letter) -> Text {
-  if written.is_empty() { return "(in the ligature) {printable(text_of(letter))}" }
-  "{code_points(written)} {printable(text_of(written))}"
+fn identify(written: Written, letter: Letter) -> Text {
+  if written.continues_ligature { return "(in the ligature) {printable(text_of(letter))}" }
+  "{code_points(written.chars)} {printable(text_of(written.chars))}"
 }
