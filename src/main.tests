@@ -1076,6 +1076,17 @@ test "a brief line writes its numbers, names and title as the full entry does" w
   })
 }
 
+test "an Urdu name in a brief line is followed by a left-to-right mark" with scenarios {
+  conventions = "convention عام;convention up;value 1 ء;convention مد;value 0 آ;combine up مد"
+  with_sample(() => {
+    expect run_brief(conventions, ["1857 uprising,باغ,1003,,", "غدر,آب ء,3,,"]) == printed(0, [
+      "Line 2: 1003 by عام\u{200e}, up, مد\u{200e}: 1857 uprising",
+      "Line 3: 3 by عام\u{200e}, up+مد\u{200e}: غدر",
+      "2 of 2 chronograms matched, 0 only by combination.",
+    ])
+  })
+}
+
 test "a brief report doesn't hide a letter that only some conventions know" with scenarios {
   conventions =
     "convention a;convention pashto;value 60 ښ;value 0 U+001B;convention b;value 0 U+001B"
