@@ -574,6 +574,19 @@ test "each column stands under its own name" (drawn: List<(NamePart, NamePart)>)
   })
 }
 
+test "no name in a brief line can change places with another, or with the title" (
+  drawn: List<(NamePart, NamePart)>,
+) with scenarios {
+  names = Set.of(drawn.map(((first, second)) => first.text + second.text) + ["a"]).keys()
+  with_sample(() => {
+    write_file("conventions", names.map(name => "convention {name}\n").join(""))
+    heading = copy run_on("1857 uprising,غ,1000,,").stdout.lines()[3]
+    line = copy run_command("--brief {arguments}").stdout.lines()[0]
+    expect not may_be_reordered(line)
+    expect line == "Line 2: 1000 by {heading.words().list()[3..].join(", ")}: 1857 uprising"
+  })
+}
+
 test "nothing from the editor's files can act on a terminal" with scenarios {
   part = each(NamePart.all)
   text = "ب{part.text}ب"
