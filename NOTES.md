@@ -85,7 +85,8 @@
   `<U+200F>`. Otherwise a phrase is printed exactly as it was recorded.
 - In the worksheet, each letter of a ligature after its first reads `(in the ligature)`, and then the
   letter as it's counted: with a madd or hamza that follows, and without ignored marks.
-- In the worksheet's heading alone, one real U+200E follows each name that has a character outside
-  ASCII, even if that character is spelled out. It takes no width. A combination's name is one name.
+- In the worksheet's heading and in a brief line, and nowhere else, one real U+200E follows each name
+  that has a character outside ASCII, even if that character is spelled out. It takes no width. A
+  combination's name is one name.
 - With `--brief`, a chronogram that a declared convention matches alone gets one line, which names all
   its matches. One with no match, or that matches only by combination, keeps its full entry.

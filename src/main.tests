@@ -76,7 +76,8 @@ test "each entry has its record as it was written, its sums and its verdict" wit
   })
 }
 
-test "an Urdu name is followed by a left-to-right mark, in the heading alone" with scenarios {
+test "an Urdu name is followed by a left-to-right mark in the heading, and not below it"
+    with scenarios {
   with_sample(() => {
     write_file("conventions", "convention عام\nconvention خاص\nvalue 2 ا\nconvention tables\n")
     expect run_on("Garden,باغ,1004,,").stdout.lines() == [
@@ -1084,8 +1085,10 @@ test "a brief line writes its numbers, names and title as the full entry does" w
       "Line 5: 1003 by usual, madd, head: باغ: a garden",
       "3 of 3 chronograms matched.",
     ])
-    expect run_brief("convention عام;convention a\u{202e}", ["A,ب,2,,"])
-      == printed(0, ["Line 2: 2 by عام, a<U+202E>: A", "1 of 1 chronogram matched."])
+    expect run_brief("convention عام;convention a\u{202e}", ["A,ب,2,,"]) == printed(0, [
+      "Line 2: 2 by عام\u{200e}, a<U+202E>\u{200e}: A",
+      "1 of 1 chronogram matched.",
+    ])
   })
 }
 
@@ -1154,7 +1157,8 @@ fn shortened(entry: Str) -> Text {
   if matches(full).all(name => name.contains("+")) { return "{entry}\n\n" }
 
   (place, some(title)) = entry.lines()[0].cut_text(": ") else panic("an entry has a heading")
-  "{place}: {labeled(full, "year")[0]} by {matches(full).join(", ")}: {title}\n"
+  names = matches(full).map(name => if name.bytes.is_ascii() { name } else { "{name}\u{200e}" })
+  "{place}: {labeled(full, "year")[0]} by {names.join(", ")}: {title}\n"
     + labeled(full, "unknown letter").map(rest => "  unknown letter: {rest}\n").join("")
 }
 

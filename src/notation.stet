@@ -95,6 +95,12 @@ pub fn printable(text: Str) -> Text {
   shown
 }
 
+// A display would swap a right-to-left name with the next, or with a title, unless a left-to-right
+// mark stood between them. The result mustn't go through `printable`, which would spell that out.
+pub fn marked_name(name: Str) -> Text {
+  if name.bytes.is_ascii() { printable(name) } else { printable(name) + "\u{200e}" }
+}
+
 // ## What the claims mean
 
 pub spec fn spells_number(word: Str, number: Int) -> Bool {

@@ -4,7 +4,7 @@ import ./comparison { Explanation }
 import ./counting { Convention, Puzzle }
 import ./encodings { Letter }
 import ./findings { Finding, Match }
-import ./notation { code_points, printable, text_of }
+import ./notation { code_points, marked_name, printable, text_of }
 import ./rules { Rules }
 import ./worksheet
 
@@ -22,19 +22,19 @@ pub fn describe(chronogram: Chronogram, rules: Rules, finding: Finding, is_brief
 
 // An unknown letter is always reported, even if it rules out only some of the conventions.
 fn brief_lines(chronogram: Chronogram, rules: Rules, finding: Finding) -> List<Text> {
-  claim result.first() == printable(brief_line(chronogram, finding))
+  claim result.first() == brief_line(chronogram, finding)
   claim every line in unknown_letters(rules.conventions, finding.puzzle) {
     result.has(printable(line))
   }
 
-  lines = [brief_line(chronogram, finding)] + unknown_letters(rules.conventions, finding.puzzle)
-  lines.map(line => printable(line))
+  [brief_line(chronogram, finding)]
+    + unknown_letters(rules.conventions, finding.puzzle).map(line => printable(line))
 }
 
 // The title comes last, so that right-to-left text in it can't reorder the rest.
 fn brief_line(chronogram: Chronogram, finding: Finding) -> Text {
-  names = finding.matches.map(found => found.name).join(", ")
-  "Line {chronogram.line}: {chronogram.year} by {names}: {chronogram.title}"
+  names = finding.matches.map(found => marked_name(found.name)).join(", ")
+  "Line {chronogram.line}: {chronogram.year} by {names}: {printable(chronogram.title)}"
 }
 
 fn entry_lines(chronogram: Chronogram, rules: Rules, finding: Finding) -> List<Text> {

@@ -9,12 +9,11 @@ import ./counting { Convention, Sign }
 import ./declarations { table_column }
 import ./encodings { Letter, Written }
 import ./findings { Finding }
-import ./notation { code_points, printable, text_of }
+import ./notation { code_points, marked_name, printable, text_of }
 import ./rules { Rules }
 
 const unknown = "?"
 const not_counted = "."
-const left_to_right_mark = "\u{200e}"
 
 type Row {
   label: Text,
@@ -42,15 +41,13 @@ pub fn lines(chronogram: Chronogram, rules: Rules, finding: Finding) -> List<Tex
   aligned
 }
 
-// A display would swap two right-to-left names unless a left-to-right mark stood between them. The
-// marks go in after the layout, since `format_table` drops them.
+// The names' marks go in after the layout, since `format_table` drops them.
 fn keep_names_in_order(heading: Str, columns: [Convention]) -> Text {
   var marked = "", rest = heading
   for column in columns {
     name = printable(column.name)
     (before, some(after)) = rest.cut_text(name) else panic("the heading has every name")
-    marked.add("{before}{name}")
-    if not column.name.bytes.is_ascii() { marked.add(left_to_right_mark) }
+    marked.add("{before}{marked_name(column.name)}")
     rest = after
   }
 
