@@ -1,9 +1,6 @@
 # Notes
 
 ## Open questions about the spec
-- **May `--brief` leave out a letter that only some conventions know?** A chronogram can match under
-  one convention while an unknown letter rules out others. `--brief` is meant to give it one line, but
-  rule 3 says that the letter is reported. So for now, its `unknown letter:` lines follow that line.
 - **May a row be refused for ditto marks that no one cell gives away?** Under eight columns, the lines
   `A,باغ,1003,,,",","` and `",",99,,,Diwan,Mir,"` are one row to CSV, yet no cell has both a comma and a
   line break. Other cells are meant to stay accepted, but rule 13 forbids the loss. So for now, a row is
@@ -47,6 +44,9 @@
 - A letter rules out only the conventions, and the combinations, that have no value for it.
 - No encodings are equivalent, and nothing but vowel marks is skipped, unless the editor says so.
   Even a space is an unknown letter until it's ignored.
+- An ignored sign beside a word counts for nothing, even if it's a ditto mark or `؟`. So does an ignored
+  digit in a phrase.
+- Only semicolons separate hints. A line break or `،` doesn't.
 - Spaces and direction marks around a year or a hint's number are skipped, whether or not they're
   ignored, and a phrase or a hint with nothing else is blank. That leaves out U+202E, which shows
   digits in reverse.
@@ -55,6 +55,8 @@
   once, and no convention can count either. A declaration that has one is refused.
 - Any other mark is part of the letter before it, unless it's ignored. If that whole letter has no
   value it's unknown, and isn't counted as the bare letter.
+- A value for a lone madd or hamza mark is accepted, but doesn't apply to one that's on a letter.
+- ہء is two letters, even where it was typed for ۂ.
 - An unknown letter in a hint prevents a match even if the convention wouldn't count that letter.
 - A hint with no letters is refused even if no convention counts hints. A letter that's worth 0 or
   is unknown is still a letter, and a blank hint is skipped.
@@ -90,3 +92,5 @@
   combination's name is one name.
 - With `--brief`, a chronogram that a declared convention matches alone gets one line, which names all
   its matches. One with no match, or that matches only by combination, keeps its full entry.
+- If an unknown letter rules out some conventions while another matches, its `unknown letter:` line
+  follows the brief line.

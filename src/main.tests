@@ -304,6 +304,39 @@ test "real zeros, blank hints and unknown signs aren't refused" with scenarios {
   })
 }
 
+test "an ignored sign beside a word, or an ignored digit in a phrase, counts for nothing"
+    with scenarios {
+  with_sample(() => {
+    expect run_on(`A,"باغ "" ؟",1007,جا، ؟,`).exit_code == 0
+    write_file("conventions", "ignore U+0020 ۴\nconvention a")
+    expect matches(run_on("A,باغ ۴,1003,,")) == ["a"]
+  })
+}
+
+test "only semicolons separate hints" with scenarios {
+  (between, hints) = each((";", 2), ("؛", 2), ("،", 1), ("\n", 1))
+  with_sample(() => {
+    expect labeled(run_on("A,باغ,1010,\"جا{between}دل\","), "add").size == hints
+  })
+}
+
+test "a value for a lone madd or hamza doesn't apply to one on a letter" with scenarios {
+  with_sample(() => {
+    write_file(
+      "conventions",
+      "same U+0627+0653 آ\nsame U+0648+0654 ؤ\nconvention a\nvalue 1 U+0653 U+0654",
+    )
+    expect matches(run_on("A,ا\u{653}و\u{654},7,,")) == ["a"]
+  })
+}
+
+test "he and a hamza that stands alone are two letters" with scenarios {
+  with_sample(() => {
+    expect matches(run_on("A,نالہء دل,121,,")) == ["hamza-alif"]
+    expect matches(run_on("A,نال\u{6c2} دل,121,,")).is_empty()
+  })
+}
+
 test "a stripper that changes letters stops the command" with scenarios {
   with_sample(() => {
     OldSite.strip_marks.answer_next("x")
