@@ -141,8 +141,8 @@ that no convention matched alone: `5 of 7 chronograms matched, 1 only by combina
 ## How far it's checked
 The proofs cover the counting. **The steps before and after it are only tested,** and every rule
 below relies on them:
-- **Reading:** the options, which files are accepted, the CSV, the table's rows and the lines of the
-  conventions file, and that all that was read reaches the count.
+- **Reading:** the options, which files are accepted, the CSV and that ditto marks lose none of its
+  rows, the table's rows, the lines of the conventions file, and that all that was read reaches the count.
 - **Telling what's in a cell:** where each hint starts and ends, whether it's blank, a number or
   refused for its digits, and that equivalent encodings agree on those.
 - **Kinds of character:** which are marks, vowel marks, digits, spaces or direction marks.
@@ -198,4 +198,5 @@ command stops.
 
 **The tests** compare the command with an independent model, drawn combinations with the same mixes
 declared by hand, brief reports with full ones, and the built program with the old module and with
-Python's Unicode normal forms. The old module's stripping is tried on every code point.
+Python's Unicode normal forms. Drawn ligatures are compared with their letters spelled out. The old
+module's stripping is tried on every code point, and ditto marks in every cell of small sheets.

@@ -105,6 +105,24 @@ class Command(unittest.TestCase):
             recoded = totals(run_on(unicodedata.normalize(form, phrase) for phrase in phrases))
             self.assertEqual([row[1:] for row in recoded], [row[1:] for row in counted])
 
+    def test_an_archive_has_the_old_sums_when_a_row_stands_for_two_letters(self):
+        sample = (SAMPLE / "conventions.txt").read_text(encoding="utf-8")
+        as_two = sample.replace("same U+06D2+0654 \u06d3\n", "").replace("# same U+06CC", "same U+06CC")
+        Path("as_two.txt").write_text(as_two, encoding="utf-8")
+        rng = random.Random(1)
+        phrases = ["\u06d3" + "".join(rng.choices([*TABLE, *" \ufefb\u0614"], k=30)) for _ in range(3000)]
+        counted = totals(run_on_rows((f"A,{phrase},1,,\n" for phrase in phrases), conventions="as_two.txt"))
+        self.assertEqual([int(row[0]) for row in counted], [abjad.total(phrase, TABLE) for phrase in phrases])
+        spelled_out = totals(run_on(phrase.replace("\u06d3", "\u0626\u06d2") for phrase in phrases))
+        self.assertEqual([row[1:] for row in counted], [row[1:] for row in spelled_out])
+
+    def test_ditto_marks_far_apart_in_a_large_archive(self):
+        rows = ["A,ب,2,,\n"] * 100_000
+        rows[10] = rows[-10] = '",ب,2,,\n'
+        outcome = run_on_rows(rows)
+        self.assertEqual((outcome.returncode, outcome.stdout), (2, ""))
+        self.assertRegex(outcome.stderr, "records.csv:12: .*ditto")
+
     def test_every_arabic_character_that_the_sample_lacks_is_reported(self):
         # The conventions file names a character as itself, or by its code point. Comments don't count.
         conventions = re.sub("#.*", "", (SAMPLE / "conventions.txt").read_text(encoding="utf-8"))
