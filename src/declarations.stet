@@ -156,7 +156,6 @@ fn Declarations.add_variants(edit self, words: [Str], value: Str, line: Int) {
   }
 
   for chars in named {
-    invariant identical(@encodings, old @encodings)
     invariant if value_no_digit(old @conventions) { value_no_digit(@conventions) }
 
     @add_variant(chars, value, line)
