@@ -1,13 +1,5 @@
 # Notes
 
-## Open questions about the spec
-- **May a row be refused for ditto marks that no one cell gives away?** Under eight columns, the lines
-  `A,باغ,1003,,,",","` and `",",99,,,Diwan,Mir,"` are one row to CSV, yet no cell has both a comma and a
-  line break. Other cells are meant to stay accepted, but rule 13 forbids the loss. So for now, a row is
-  refused if each of its lines would be a whole row with the quotes taken as ditto marks.
-- **Should a direction mark after a ditto mark be skipped, as a space is?** The owner named only spaces,
-  but a `"` that's followed by an unseen U+200F swallows a row just the same. So for now, it's skipped.
-
 ## Rules that must always hold
 1. The poet's text is never altered to make a sum fit. Only vowel marks are left out of the count.
 2. Encodings that the editor declares equivalent have the same value, wherever they stand. They get
@@ -81,8 +73,10 @@
 - A year, a value or a hint's number can be from 0 to 4,294,967,295. A blank phrase is refused.
 - A line of the conventions file ends at any of Unicode's line breaks, including a lone CR.
 - A CSV file needs all of its columns, and any others are skipped. No two may have the same name.
+- A row is refused if each of its lines would be a whole row with the quotes taken as ditto marks.
 - The limit on cells that may have come from ditto marks holds in the header too. Its spaces are any of
-  Unicode's, such as a tab or U+00A0. The refusal gives the line where the cell's row starts.
+  Unicode's, such as a tab or U+00A0, and a direction mark is skipped as a space is. The refusal gives
+  the line where the cell's row starts.
 - Characters that a terminal would act on, such as line breaks and direction marks, are shown as
   `<U+200F>`. Otherwise a phrase is printed exactly as it was recorded.
 - In the worksheet, each letter of a ligature after its first reads `(in the ligature)`, and then the
