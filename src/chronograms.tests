@@ -1,4 +1,5 @@
 import ./declarations { Declarations }
+import ./helpers { refusal }
 import ./notation { code_points }
 import ./sample
 
@@ -133,13 +134,8 @@ test "words are refused just if they have no letters, in either encoding" {
       if parts.any(part => part.has_letter) {
         expect read(header + row, rules).size == 1
       } else {
-        expect refusal(row, rules).contains("no letters")
+        expect refusal(() => read(header + row, rules)).contains("no letters")
       }
     }
   }
-}
-
-fn refusal(row: Str, rules: Rules) -> Text {
-  _ = read(header + row, rules) catch Mistake(mistake) { return mistake.message }
-  "accepted"
 }

@@ -1,10 +1,10 @@
 import ./chronograms
 import ./declarations { Declarations }
+import ./helpers { file_of }
 import ./sample
 
-// Takes the file's lines with semicolons between them.
 fn rules_of(lines: Str) -> Rules {
-  text = "same U+0627+0653 آ;ignore U+0020;{lines}".replace(";", "\n")
+  text = file_of("same U+0627+0653 آ;ignore U+0020;{lines}")
   Rules.read(sample.letters, Declarations.read(text))
 }
 

@@ -1,5 +1,6 @@
 import unicode
 import server/scenarios { CommandResult, run_command, write_file }
+import ./helpers { file_of }
 import ./old_site { OldSite }
 import ./sample
 
@@ -638,7 +639,7 @@ test "nothing from the editor's files can act on a terminal" with scenarios {
 // Takes the conventions with semicolons between their lines.
 fn run_combined(conventions: Str, rows: [Str]) -> CommandResult {
   encodings = "same U+06C3 U+0629;same U+0627+0653 U+0622;ignore U+0020"
-  write_file("conventions", "{encodings};{conventions}".replace(";", "\n"))
+  write_file("conventions", file_of("{encodings};{conventions}"))
   run_on(rows.join("\n"))
 }
 
@@ -1018,7 +1019,7 @@ const three_conventions =
 fn run_brief(conventions: Str, rows: [Str]) -> CommandResult {
   encodings = "same U+06A9 U+0643;same U+06CC U+064A U+0649;same U+06C3 U+0629;"
     + "same U+0627+0653 U+0622;ignore U+0020"
-  write_file("conventions", "{encodings};{conventions}".replace(";", "\n"))
+  write_file("conventions", file_of("{encodings};{conventions}"))
   write_file("records", "title,phrase,year,add,subtract\n{rows.join("\n")}\n")
   run_command("--brief {arguments}")
 }

@@ -1,4 +1,5 @@
 import ./counting { Puzzle }
+import ./helpers { refusal }
 import ./notation { Mistake }
 import ./sample
 
@@ -57,12 +58,7 @@ test "a ligature's row is refused if it's spelled out, has a second value or has
     ("L,x", `"x" isn't a whole number`),
     ("M,31", "U+004D is ignored, in whole or in part, so it can't have a value"),
   )
-  _ = Rules.read("letter,value\nL,31\n{row}\n", declarations) catch Mistake(mistake) {
-    expect mistake == Mistake { line: 3, message }
-    return
-  }
-
-  panic("the row was accepted")
+  expect refusal(() => Rules.read("letter,value\nL,31\n{row}\n", declarations)) == "3: {message}"
 }
 
 test "a row has to have one countable letter and a number" {

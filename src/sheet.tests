@@ -1,3 +1,7 @@
+import ./helpers { refusal }
+
+fn verdict_on(text: Str) -> Text { refusal(() => read(text, ["a"])) }
+
 test "cells are found by name, and rows know their lines" {
   rows = read("\u{feff}extra,b,a\r\n,\"1\n2\",3\r\n\r\n,4,5\r\n", ["a", "b"])
   expect rows.map(row => "{row.line} {row.cell("a")} {row.cell("b")}") == ["2 3 1\n2", "5 5 4"]
@@ -16,7 +20,7 @@ test "any cells that are written read back" (cells: List<(Text, Text)>) {
   for (a, b) in cells { writer.write_row([a, "\r\n{b}"]) }
   text = writer.take_text()
   if cells.any(((a, b)) => is_ruled_out(a) or is_ruled_out("\r\n{b}")) {
-    expect refusal(text).contains("ditto")
+    expect verdict_on(text).contains("ditto")
     return
   }
 
@@ -31,11 +35,6 @@ fn is_ruled_out(cell: Str) -> Bool {
   chars.has(',') and (chars.has('\n') or chars.has('\r')) and chars[0] is ',' | '\n' | '\r'
 }
 
-fn refusal(text: Str) -> Text {
-  _ = read(text, ["a"]) catch Mistake(mistake) { return "{mistake.line}: {mistake.message}" }
-  "accepted"
-}
-
 test "a cell is refused if it has a comma and a line break, and starts with either" {
   cell = each("", " ", "\t\u{a0} ", "\u{200f}") + each(",\n", "\n,", ",x\ry", "\rx,y", "\r\nx,y")
   (before, after, line) = each(
@@ -45,15 +44,15 @@ test "a cell is refused if it has a comma and a line break, and starts with eith
     ("a,b,c\n", "", 2),           // Its row is too short.
     ("a,", "", 1),                // It's in the header.
   )
-  expect refusal("{before}\"{cell}\"{after}\n").starts_with("{line}: a bare")
+  expect verdict_on("{before}\"{cell}\"{after}\n").starts_with("{line}: a bare")
 }
 
 test "any other cell of several lines is accepted" {
   cell = each("\n", " \nx", "x,\ny", "x\n,y", "\n\u{60c}x", "\u{60c}\n,", ",\u{2028}", `""` + ",\n")
-  expect refusal("a,b\n\",\",\"{cell}\"\n") == "accepted"
+  expect verdict_on("a,b\n\",\",\"{cell}\"\n") == "accepted"
 }
 
-expect refusal("b;c\nx;\"y\"\n") == "1: the header has no column named a"
+expect verdict_on("b;c\nx;\"y\"\n") == "1: the header has no column named a"
 
 expect read("a,note,note\n", ["a"]) fails Mistake { line: 1, .. }
 
