@@ -1,31 +1,19 @@
 import unicode
 import server/scenarios { CommandResult, run_command, write_file }
-import ./helpers { file_of }
 import ./old_site { OldSite }
 import ./sample
+import ./scenes/output { labeled, matches, printed, refused }
+import ./scenes/running {
+  arguments, run_brief, run_full, run_on, short_conventions, te_and_madd, write_conventions,
+}
 
-const arguments = "--table letters --conventions conventions records"
-
-fn with_sample(scene: fn()) {
+// Runs a scene on a machine that has the sample's table and conventions.
+pub fn with_sample(scene: fn()) {
   files: List<(Str, [u8])> = [
     ("letters", sample.letters.bytes),
     ("conventions", sample.conventions.bytes),
   ]
   scenarios.run(main, autostart: false, files: files, scene)
-}
-
-fn run_on(rows: Str) -> CommandResult {
-  write_file("records", "title,phrase,year,add,subtract\n{rows}\n")
-  run_command(arguments)
-}
-
-// Returns what follows the label on each line that has it.
-fn labeled(outcome: CommandResult, label: Str) -> List<Text> {
-  outcome.stdout.lines().filter_map(line => line.strip_prefix("  {label}: ").map(rest => copy rest))
-}
-
-fn matches(outcome: CommandResult) -> List<Text> {
-  labeled(outcome, "match").map(line => copy line.cut(' ').0)
 }
 
 test "every matching convention is shown" with scenarios {
@@ -228,10 +216,6 @@ test "the phrase is printed as it was written, but can't forge a line" with scen
     expect labeled(run_on("A,{phrase},1,,"), "phrase") == [phrase]
     expect matches(run_on("\"A\n  match: x\",\"ب\n  match: x\",1,,")).is_empty()
   })
-}
-
-fn refused(message: Str) -> CommandResult {
-  CommandResult { exit_code: 2, stderr: "chronogram: {message}\n" }
 }
 
 test "a mistake in any file is located, and nothing is counted" with scenarios {
@@ -636,18 +620,12 @@ test "nothing from the editor's files can act on a terminal" with scenarios {
 
 // ## Combinations
 
-// Takes the conventions with semicolons between their lines.
-fn run_combined(conventions: Str, rows: [Str]) -> CommandResult {
-  encodings = "same U+06C3 U+0629;same U+0627+0653 U+0622;ignore U+0020"
-  write_file("conventions", file_of("{encodings};{conventions}"))
-  run_on(rows.join("\n"))
-}
-
 test "a combination that yields the year has a column and a match" with scenarios {
   conventions = "convention usual;convention madd;value 2 آ;convention te;value 400 ۃ;"
     + "convention alif;value 1 ء;combine alif te madd usual"
   with_sample(() => {
-    outcome = run_combined(conventions, ["Both,آفتاب رحمة,1133,,", "Garden,باغ,1003,,"])
+    write_conventions("{te_and_madd};{conventions}")
+    outcome = run_full(["Both,آفتاب رحمة,1133,,", "Garden,باغ,1003,,"])
     expect outcome.exit_code == 0
     expect outcome.stdout.lines() == [
       "Line 2: Both",
@@ -691,7 +669,8 @@ test "conventions that clash are alternatives" with scenarios {
   conventions = "convention madd;value 2 آ;convention short;value 1 U+0627+0653;value 400 ۃ;"
     + "convention alif;value 1 ء;convention ye;value 10 ء;combine madd short alif ye"
   with_sample(() => {
-    outcome = run_combined(conventions, ["Alternatives,آب ضیاء,825,,", "Clash,آب رحمة,652,,"])
+    write_conventions("{te_and_madd};{conventions}")
+    outcome = run_full(["Alternatives,آب ضیاء,825,,", "Clash,آب رحمة,652,,"])
     expect outcome.exit_code == 1
     expect outcome.stdout.lines() == [
       "Line 2: Alternatives",
@@ -732,7 +711,8 @@ test "a member is idle if it changes no cell, whatever it does to the total" wit
   conventions = "convention madd;value 2 آ;convention head;hints first_letter;convention te;"
     + "value 400 ۃ;hints whole;combine madd head te"
   with_sample(() => {
-    outcome = run_combined(conventions, [
+    write_conventions("{te_and_madd};{conventions}")
+    outcome = run_full([
       "Head,آب,7,جا,",
       "Uncounted madd,باغ,1000,,جآ",
       "One letter,آب,7,ج,",
@@ -806,7 +786,8 @@ test "a combination matches if its members know every letter between them" with 
   conventions = "convention usual;convention sin;value 60 ښ;convention re;value 200 ړ;"
     + "convention madd;value 2 آ;combine sin re madd"
   with_sample(() => {
-    outcome = run_combined(conventions, ["One each,ښاړ,261,,", "Neither,آښx,62,,"])
+    write_conventions("{te_and_madd};{conventions}")
+    outcome = run_full(["One each,ښاړ,261,,", "Neither,آښx,62,,"])
     expect outcome.exit_code == 1
     expect outcome.stdout.lines() == [
       "Line 2: One each",
@@ -848,8 +829,8 @@ test "combinations from several lines are named and ordered as their members wer
     + "value 1 ء;convention be;value 4 ب;convention jim;value 4 ج;"
     + "combine alif تا مد;combine تا be;combine مد تا;combine مد alif"
   with_sample(() => {
-    outcome =
-      run_combined(conventions, ["Two ways,آءبۃ,405,,", "Also alone,آءب,5,,", "Not allowed,آج,6,,"])
+    write_conventions("{te_and_madd};{conventions}")
+    outcome = run_full(["Two ways,آءبۃ,405,,", "Also alone,آءب,5,,", "Not allowed,آج,6,,"])
     expect outcome.exit_code == 1
     expect outcome.stdout.lines() == [
       "Line 2: Two ways",
@@ -905,7 +886,8 @@ test "a mistake in combining is located, and nothing is counted" with scenarios 
   )
   conventions = "convention madd;value 2 آ;convention te;value 400 ۃ;{ending}"
   with_sample(() => {
-    expect run_combined(conventions, ["Garden,باغ,1003,,"]) == refused("conventions:{message}")
+    write_conventions("{te_and_madd};{conventions}")
+    expect run_full(["Garden,باغ,1003,,"]) == refused("conventions:{message}")
   })
 }
 
@@ -986,7 +968,8 @@ test "combining gives what declaring each mix would" (
     "{number.map(amount => "{amount}") else ""},{words.map(glyph => glyph?.text else "").join("")}"
 
   with_sample(() => {
-    columns = columns_of(run_combined(by_hand.join(""), ["A,{text},0,{hints}"]))
+    write_conventions("{te_and_madd};{by_hand.join("")}")
+    columns = columns_of(run_on("A,{text},0,{hints}"))
     cells = columns[name_of(mixes[mixes.size - 1 - Int(poets_mix) % mixes.size])]
     total_at = cells.size - 1
     row = "A,{text},{(cells[total_at].to_int() else 0).abs()},{hints}"
@@ -996,10 +979,10 @@ test "combining gives what declaring each mix would" (
     }))
 
     names = (mixes[..4] + tried).map(mix => name_of(mix))
-    expected = labeled(run_combined(by_hand.join(""), [row]), "match")
-      .filter(line => names.has(line.cut(' ').0))
+    expected = labeled(run_on(row), "match").filter(line => names.has(line.cut(' ').0))
 
-    outcome = run_combined(combining, [row])
+    write_conventions("{te_and_madd};{combining}")
+    outcome = run_on(row)
     expect labeled(outcome, "match") == expected
     expect labeled(outcome, "combinations tried")
       == if tried.is_empty() { [] } else { ["{tried.size}"] }
@@ -1013,24 +996,12 @@ test "combining gives what declaring each mix would" (
 // ## Brief reports
 
 const three_conventions =
-  "convention usual;convention madd;value 2 آ;convention head;hints first_letter"
-
-// Takes the conventions with semicolons between their lines.
-fn run_brief(conventions: Str, rows: [Str]) -> CommandResult {
-  encodings = "same U+06A9 U+0643;same U+06CC U+064A U+0649;same U+06C3 U+0629;"
-    + "same U+0627+0653 U+0622;ignore U+0020"
-  write_file("conventions", file_of("{encodings};{conventions}"))
-  write_file("records", "title,phrase,year,add,subtract\n{rows.join("\n")}\n")
-  run_command("--brief {arguments}")
-}
-
-fn printed(exit_code: u8, lines: [Str]) -> CommandResult {
-  CommandResult { exit_code, stdout: lines.map(line => "{line}\n").join("") }
-}
+  "{te_and_madd};convention usual;convention madd;value 2 آ;convention head;hints first_letter"
 
 test "a brief report has one line for each chronogram that adds up" with scenarios {
   with_sample(() => {
-    outcome = run_brief(three_conventions, [
+    write_conventions("same U+06A9 U+0643;same U+06CC U+064A U+0649;{three_conventions}")
+    outcome = run_brief([
       "Bagh o Bahar,باغ و بہار,1217,,",
       "The death of Hafiz,خا\u{643}\u{650} مصل\u{649},791,,",
       "The uprising of 1857,رستخیز,1273,,جا",
@@ -1044,14 +1015,15 @@ test "a brief report has one line for each chronogram that adds up" with scenari
       "4 of 4 chronograms matched.",
     ])
     expect run_command("--table letters --conventions conventions --brief records") == outcome
-    expect run_brief(three_conventions, []) == printed(0, ["0 of 0 chronograms matched."])
+    expect run_brief([]) == printed(0, ["0 of 0 chronograms matched."])
   })
 }
 
 test "a brief report keeps the full entry of a chronogram with no match" with scenarios {
   rows = ["Garden,باغ,1003,,", "One short,باغ,1004,,", "Garden and four,باغ,1007,4,"]
   with_sample(() => {
-    expect run_brief(three_conventions, rows) == printed(1, [
+    write_conventions(three_conventions)
+    expect run_brief(rows) == printed(1, [
       "Line 2: 1003 by usual, madd, head: Garden",
       "Line 3: One short",
       "  phrase: باغ",
@@ -1075,7 +1047,8 @@ test "a brief report keeps the full entry of one that matches only by combinatio
     "convention usual;convention madd;value 2 آ;convention te;value 400 ۃ;combine madd te"
   rows = ["Te alone,آفتاب رحمة,1132,,", "Both,آفتاب رحمة,1133,,"]
   with_sample(() => {
-    expect run_brief(conventions, rows) == printed(0, [
+    write_conventions("{te_and_madd};{conventions}")
+    expect run_brief(rows) == printed(0, [
       "Line 2: 1132 by te: Te alone",
       "Line 3: Both",
       "  phrase: آفتاب رحمة",
@@ -1103,7 +1076,8 @@ test "a brief report keeps the full entry of one that matches only by combinatio
 test "a brief line names the combinations that match too" with scenarios {
   conventions = "convention usual;convention up;value 1 ء;convention down;value 0 آ;combine up down"
   with_sample(() => {
-    expect run_brief(conventions, ["They cancel,آب ء,3,,"]) == printed(0, [
+    write_conventions("{te_and_madd};{conventions}")
+    expect run_brief(["They cancel,آب ء,3,,"]) == printed(0, [
       "Line 2: 3 by usual, up+down: They cancel",
       "1 of 1 chronogram matched, 0 only by combination.",
     ])
@@ -1113,13 +1087,15 @@ test "a brief line names the combinations that match too" with scenarios {
 test "a brief line writes its numbers, names and title as the full entry does" with scenarios {
   rows = [",باغ,۱۰۰۳,,", "\"Two\nlines\",باغ,1003,,", "باغ: a garden,باغ,1003,,"]
   with_sample(() => {
-    expect run_brief(three_conventions, rows) == printed(0, [
+    write_conventions(three_conventions)
+    expect run_brief(rows) == printed(0, [
       "Line 2: 1003 by usual, madd, head: ",
       "Line 3: 1003 by usual, madd, head: Two<U+000A>lines",
       "Line 5: 1003 by usual, madd, head: باغ: a garden",
       "3 of 3 chronograms matched.",
     ])
-    expect run_brief("convention عام;convention a\u{202e}", ["A,ب,2,,"]) == printed(0, [
+    write_conventions("{te_and_madd};convention عام;convention a\u{202e}")
+    expect run_brief(["A,ب,2,,"]) == printed(0, [
       "Line 2: 2 by عام\u{200e}, a<U+202E>\u{200e}: A",
       "1 of 1 chronogram matched.",
     ])
@@ -1129,7 +1105,8 @@ test "a brief line writes its numbers, names and title as the full entry does" w
 test "an Urdu name in a brief line is followed by a left-to-right mark" with scenarios {
   conventions = "convention عام;convention up;value 1 ء;convention مد;value 0 آ;combine up مد"
   with_sample(() => {
-    expect run_brief(conventions, ["1857 uprising,باغ,1003,,", "غدر,آب ء,3,,"]) == printed(0, [
+    write_conventions("{te_and_madd};{conventions}")
+    expect run_brief(["1857 uprising,باغ,1003,,", "غدر,آب ء,3,,"]) == printed(0, [
       "Line 2: 1003 by عام\u{200e}, up, مد\u{200e}: 1857 uprising",
       "Line 3: 3 by عام\u{200e}, up+مد\u{200e}: غدر",
       "2 of 2 chronograms matched, 0 only by combination.",
@@ -1142,7 +1119,8 @@ test "a brief report doesn't hide a letter that only some conventions know" with
     "convention a;convention pashto;value 60 ښ;value 0 U+001B;convention b;value 0 U+001B"
   rows = ["In the phrase,ښا,61,,", "In a hint,ب,2,\u{1b},", "Nowhere,ب,2,,"]
   with_sample(() => {
-    expect run_brief(conventions, rows) == printed(0, [
+    write_conventions("{te_and_madd};{conventions}")
+    expect run_brief(rows) == printed(0, [
       "Line 2: 61 by pashto: In the phrase",
       "  unknown letter: U+069A ښ rules out a, b",
       "Line 3: 2 by pashto, b: In a hint",
@@ -1155,7 +1133,8 @@ test "a brief report doesn't hide a letter that only some conventions know" with
 
 test "a mistake in a file leaves a brief report empty too" with scenarios {
   with_sample(() => {
-    expect run_brief(three_conventions, ["Garden,باغ,1003,,", "No year,باغ,,,"])
+    write_conventions(three_conventions)
+    expect run_brief(["Garden,باغ,1003,,", "No year,باغ,,,"])
       == refused(`records:3: "" isn't a whole number`)
   })
 }
@@ -1163,7 +1142,8 @@ test "a mistake in a file leaves a brief report empty too" with scenarios {
 test "--brief is in the help, takes no value and is off unless it's given" with scenarios {
   with_sample(() => {
     expect run_command("--help").stdout.contains("\n  --brief  ")
-    expect run_brief(three_conventions, ["Garden,باغ,1003,,"]).stdout.lines().size == 2
+    write_conventions(three_conventions)
+    expect run_brief(["Garden,باغ,1003,,"]).stdout.lines().size == 2
     with_value = run_command("--brief=yes {arguments}")
     expect with_value.exit_code == 2 and with_value.stdout.is_empty()
     expect run_command(arguments) == printed(0, [
@@ -1211,7 +1191,8 @@ test "a brief report is the full one with its plain matches shortened" (drawn: L
     + each("", "combine madd جیم be x")
   rows = drawn.map(record => record.row())
   with_sample(() => {
-    brief = run_brief(conventions, rows + rows.first_items(1))
+    write_conventions("{te_and_madd};{conventions}")
+    brief = run_brief(rows + rows.first_items(1))
     full = run_command(arguments)
     parts = full.stdout.split_text("\n\n").list()
     (entries, closing_line) = (parts[..parts.size - 1], parts[parts.size - 1])
@@ -1221,16 +1202,6 @@ test "a brief report is the full one with its plain matches shortened" (drawn: L
 }
 
 // ## Ditto marks
-
-const short_conventions = """
-  same U+0627+0653 U+0622
-  same U+06CC+0654 U+0626
-  same U+0644+0627 U+FEFB U+FEFC
-  ignore U+0020 U+000A U+0614
-  convention usual
-  convention madd
-  value 2 آ
-  """
 
 const with_source = "title,phrase,year,add,subtract,source"
 
@@ -1411,7 +1382,7 @@ test "a mark after a ligature isn't named in place of its last letter" with scen
   rows = ["Mubtala,مبت\u{fefc}\u{614},473,,", "In a hint,ب,34,\u{fefb}\u{653}\u{614},"]
   with_sample(() => {
     write_file("conventions", short_conventions)
-    expect run_on(rows.join("\n")) == printed(0, [
+    expect run_full(rows) == printed(0, [
       "Line 2: Mubtala",
       "  phrase: مبت\u{fefc}\u{614}",
       "  year: 473",
