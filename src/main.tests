@@ -1,8 +1,7 @@
-import unicode
 import server/scenarios { CommandResult, run_command, write_file }
 import ./old_site { OldSite }
 import ./sample
-import ./scenes/output { labeled, matches, printed, refused }
+import ./scenes/output { Worksheet, labeled, matches, printed, refused, word_ends }
 import ./scenes/running {
   arguments, run_brief, run_full, run_on, short_conventions, te_and_madd, write_conventions,
 }
@@ -562,18 +561,6 @@ fn may_be_reordered(line: Str) -> Bool {
   false
 }
 
-// Returns the column of the screen at which each of a line's words ends.
-fn word_ends(line: Str) -> List<Int> {
-  var ends = List<Int>(), column = 0
-  for word in line.split(' ') {
-    column += unicode.display_width(word)
-    if not word.is_empty() { ends.push(column) }
-    column += 1
-  }
-
-  ends
-}
-
 test "each column stands under its own name" (drawn: List<(NamePart, NamePart)>) with scenarios {
   var shown_by_name = Map<Text, Text>()
   for (first, second) in drawn {
@@ -929,19 +916,6 @@ fn declaration(members: [Int], choices: [List<Choice>]) -> Text? {
   "convention {name_of(members)};" + by_subject.map((_, choice) => "{choice.line};").join("")
 }
 
-// Returns each convention's cells, down to its total. The old site's are blank beside hints.
-fn columns_of(outcome: CommandResult) -> Map<Text, List<Text>> {
-  rows = outcome.stdout.lines().filter(line => line.starts_with("    ")).map(line => copy line)
-  ends = word_ends(rows[0])
-  var columns = Map<Text, List<Text>>()
-  for at, name in rows[0].words().list() {
-    if at < 3 { continue }
-    columns[name] = rows[1..rows.size - 1].map(row => copy row[ends[at - 1]..ends[at]].trim())
-  }
-
-  columns
-}
-
 test "combining gives what declaring each mix would" (
   drawn: [(Choice, Choice?); 4],
   lines: [u8; 3],
@@ -969,7 +943,7 @@ test "combining gives what declaring each mix would" (
 
   with_sample(() => {
     write_conventions("{te_and_madd};{by_hand.join("")}")
-    columns = columns_of(run_on("A,{text},0,{hints}"))
+    columns = Worksheet.of(run_on("A,{text},0,{hints}")).columns()
     cells = columns[name_of(mixes[mixes.size - 1 - Int(poets_mix) % mixes.size])]
     total_at = cells.size - 1
     row = "A,{text},{(cells[total_at].to_int() else 0).abs()},{hints}"
@@ -988,8 +962,9 @@ test "combining gives what declaring each mix would" (
       == if tried.is_empty() { [] } else { ["{tried.size}"] }
     expect outcome.exit_code == if expected.is_empty() { 1 } else { 0 }
     shown = names.filter(name => not name.contains("+") or matches(outcome).has(name))
-    expect columns_of(outcome).keys() == shown
-    expect columns_of(outcome).values() == shown.map(name => columns[name])
+    combined = Worksheet.of(outcome).columns()
+    expect combined.keys() == shown
+    expect combined.values() == shown.map(name => columns[name])
   })
 }
 
@@ -1343,12 +1318,6 @@ fn table_of(values: Map<Sort, u8>) -> Text {
   "letter,value\nب,2\n" + values.map((sort, value) => "{sort.text},{value}\n").join("")
 }
 
-// Returns the cells of the row of totals. The old site's is first.
-fn totals_of(outcome: CommandResult) -> List<Text> {
-  row = outcome.stdout.lines().first_where(line => line.starts_with("    total ")) else return []
-  row.words().map(word => copy word).split_off(1)
-}
-
 test "the old site's sum is the site's own, whatever is declared" (
   setting: Setting,
   values: Map<Sort, u8>,
@@ -1366,13 +1335,13 @@ test "the old site's sum is the site's own, whatever is declared" (
     expect run_on(row).stderr.contains("is ignored") == (usable.size < values.size)
 
     write_file("letters", table_of(usable))
-    totals = totals_of(run_on(row))
-    expect totals.first() == "{phrase.sum(sort => Int(usable.get(sort) else 0)) + 2}"
+    totals = Worksheet.of(run_on(row)).totals()
+    expect totals.old_site == "{phrase.sum(sort => Int(usable.get(sort) else 0)) + 2}"
 
     // No other sum depends on a ligature's row, or on whether it's spelled out.
     write_file("letters", table_of(of_letters))
     spelled_out = phrase.map(sort => setting.plain(sort)).join("")
-    expect totals_of(run_on("A,{spelled_out}ب,0,,"))[1..] == totals[1..]
+    expect Worksheet.of(run_on("A,{spelled_out}ب,0,,")).totals().cells == totals.cells
   })
 }
 
@@ -1426,14 +1395,6 @@ test "what the old site gave to a mark after a ligature stays on the last letter
   })
 }
 
-// Returns the name at the end of each letter's row, without its code points.
-fn letter_names(outcome: CommandResult) -> List<Text> {
-  outcome.stdout.lines().filter(line => line.starts_with("    ")).filter_map(line => {
-    if line.cut_text("(in the ligature) ").1 is some(letter) { return "(in the ligature) {letter}" }
-    copy (try (try line.cut_text("U+").1).cut(' ').1)
-  })
-}
-
 // Returns the text in its plain encoding, without its ignored marks.
 fn Setting.as_counted(self, text: Str) -> Text {
   var plain = copy text
@@ -1448,8 +1409,8 @@ test "each letter's row names the letter that it counts" (setting: Setting, sort
   with_sample(() => {
     write_file("conventions", setting.conventions())
     write_file("letters", table_of(Map()))
-    letters = letter_names(run_on("A,{spelled_out},0,{spelled_out},"))
-    names = letter_names(run_on("A,{text},0,{text},"))
+    letters = Worksheet.of(run_on("A,{spelled_out},0,{spelled_out},")).letter_names()
+    names = Worksheet.of(run_on("A,{text},0,{text},")).letter_names()
     expect names.size == letters.size and letters.last() == "ب"
     for at, name in names {
       if name.strip_prefix("(in the ligature) ") is some(letter) {
