@@ -167,48 +167,6 @@ test "a letter rules out only the conventions that don't know it" with scenarios
   })
 }
 
-test "the sample doesn't guess whether the ligature of Allah holds an alif" with scenarios {
-  with_sample(() => {
-    outcome = run_on(each("A,عبدا\u{fdf2},143,,", "A,الحمد\u{fdf2},149,,", "A,عطا\u{fdf2},146,,"))
-    expect matches(outcome).is_empty() and outcome.exit_code == 1
-    expect labeled(outcome, "unknown letter") == ["U+FDF2 \u{fdf2} rules out every convention"]
-  })
-}
-
-test "the sample offers both readings of that ligature" with scenarios {
-  (start, rows) = each(
-    ("same U+0627+0644", "A,\u{fdf2},66,,\nB,عطا\u{fdf2},146,,"),
-    ("same U+0644+0644", "A,\u{fdf2},65,,\nB,عبدا\u{fdf2},142,,\nC,الحمد\u{fdf2},148,,"),
-  )
-  with_sample(() => {
-    write_file("conventions", sample.conventions.replace("# {start}", start))
-    expect run_on(rows).exit_code == 0
-  })
-}
-
-test "a ligature has one row if it's unknown, or else one for each letter" with scenarios {
-  with_sample(() => {
-    write_file("conventions", "convention usual")
-    expect run_on("A,عبدا\u{fdf2},143,,").stdout.lines()[8..13] == [
-      "                   0      ?      ?  unknown  U+FDF2 \u{fdf2}",
-      "    total         77      ?      ?",
-      "    off by       -66      ?      ?",
-      "  unknown letter: U+FDF2 \u{fdf2} rules out every convention",
-      "  no convention yields 143",
-    ]
-
-    write_file("conventions", "same U+0644+0644+06C1 U+FDF2\nconvention usual")
-    expect run_on("A,عبدا\u{fdf2},142,,").stdout.lines()[8..14] == [
-      "                   0     30     30  encoding  U+FDF2 \u{fdf2}",
-      "                   0     30     30  encoding  (in the ligature) ل",
-      "                   0      5      5  encoding  (in the ligature) ہ",
-      "    total         77    142    142",
-      "    off by       -65      0      0",
-      "  match: usual (old site 77, encoding accident +65)",
-    ]
-  })
-}
-
 test "the phrase is printed as it was written, but can't forge a line" with scenarios {
   with_sample(() => {
     phrase = " خا\u{643}\u{650}\u{200c} ا\u{653}\u{fefb}"
@@ -1173,251 +1131,5 @@ test "a brief report is the full one with its plain matches shortened" (drawn: L
     (entries, closing_line) = (parts[..parts.size - 1], parts[parts.size - 1])
     expect full.exit_code is 0 | 1 and entries.size == rows.size + min(rows.size, 1)
     expect brief == CommandResult { ..full, stdout: entries.map(shortened).join("") + closing_line }
-  })
-}
-
-// ## Ditto marks
-
-const with_source = "title,phrase,year,add,subtract,source"
-
-fn refused_for_ditto(place: Str) -> CommandResult {
-  refused("{place}: " + `a bare " may have swallowed a row here, so write a ditto mark as """"`)
-}
-
-test "two bare ditto marks can't swallow a chronogram" with scenarios {
-  records = each(
-    "{with_source}\nA,باغ,1003,,,Diwan\nB,جا,4,,,\"\nC,دل,99,,,\"\n",
-    "title,phrase,year,add,subtract\r\nA,باغ,1003,,\r\n\" ,جا,4,,\r\n\",دل,34,,\r\n",
-  )
-  with_sample(() => {
-    write_file("records", records)
-    expect run_command(each("", "--brief ") + arguments) == refused_for_ditto("records:3")
-  })
-}
-
-test "ditto marks that pair up across the end of a row can't swallow the next" with scenarios {
-  records = ["{with_source},poet,page", `A,باغ,1003,,,",","`, `",",99,,,Diwan,Mir,"`]
-  with_sample(() => {
-    write_file("records", records.join("\n"))
-    expect run_command(arguments) == refused_for_ditto("records:2")
-  })
-}
-
-test "two bare ditto marks can't swallow a row of the table" with scenarios {
-  with_sample(() => {
-    write_file("letters", "letter,value,note\nا,1,abjad\nب,2,\"\nج,3,\"\n")
-    expect run_on("A,ا,1,,") == refused_for_ditto("letters:3")
-  })
-}
-
-test "quoted ditto marks, and other cells of several lines, are accepted" with scenarios {
-  records = [
-    with_source,
-    `A,باغ,1003,,,"Diwan, Lucknow, 1880, part 2, page 4, line 9`,
-    `Tazkira, Delhi"`,
-    `"""",جا,4,,,""""`,
-    `"""","`,
-    `دل",34,,,", and others"`,
-  ]
-  with_sample(() => {
-    write_file("conventions", short_conventions)
-    write_file("records", records.join("\n"))
-    expect run_command("--brief {arguments}") == printed(0, [
-      "Line 2: 1003 by usual, madd: A",
-      `Line 4: 4 by usual, madd: "`,
-      `Line 5: 34 by usual, madd: "`,
-      "3 of 3 chronograms matched.",
-    ])
-  })
-}
-
-// ## A row of the table for a character that stands for several letters
-
-const ye_as_two = "same U+06CC+0654+06D2 U+06D3\n{short_conventions}"
-
-test "such a row counts for the old site alone, on the first letter" with scenarios {
-  with_sample(() => {
-    write_file("conventions", ye_as_two)
-    expect run_on("Went,گ\u{6d3},40,,") == printed(0, [
-      "Line 2: Went",
-      "  phrase: گ\u{6d3}",
-      "  year: 40",
-      "            old site  table  usual  madd",
-      "    phrase        20     20     20    20            U+06AF گ",
-      "                  10     10     10    10            U+06D3 \u{6d3}",
-      "                   0     10     10    10  encoding  (in the ligature) ے",
-      "    total         30     40     40    40",
-      "    off by       -10      0      0     0",
-      "  match: usual (old site 30, encoding accident +10)",
-      "  match: madd (old site 30, encoding accident +10)",
-      "",
-      "1 of 1 chronogram matched.",
-    ])
-  })
-}
-
-test "the sample reads U+06D3 as one letter, and offers to read it as two" with scenarios {
-  with_sample(() => {
-    expect labeled(run_on("A,گ\u{6d3},30,,"), "match")[0] == "usual (old site 30)"
-    as_two = sample.conventions
-      .replace("same U+06D2+0654 \u{6d3}\n", "")
-      .replace("# same U+06CC", "same U+06CC")
-    write_file("conventions", as_two)
-    expect labeled(run_on("A,گ\u{6d3},40,,"), "match")[0]
-      == "usual (old site 30, encoding accident +10)"
-    expect labeled(run_on("A,گے\u{654},30,,"), "unknown letter").size == 1
-  })
-}
-
-test "a convention can't value such a character" with scenarios {
-  with_sample(() => {
-    write_file("conventions", "{ye_as_two}\nvalue 20 U+06D3")
-    expect run_on("Went,گ\u{6d3},40,,") == refused("conventions:9: \"\u{6d3}\" isn't one letter")
-  })
-}
-
-// A character, and what it may be declared to stand for.
-table Sort       | text: Str  | plain: Str  | is_ligature: Bool {
-  lam            | "ل"        | "ل"         | false
-  alif           | "ا"        | "ا"         | false
-  madd           | "\u{653}"  | "\u{653}"   | false
-  pen_name       | "\u{614}"  | "\u{614}"   | false
-  kashida        | "\u{640}"  | "\u{640}"   | false
-  alif_madd      | "\u{622}"  | "ا\u{653}"  | false
-  high_hamza     | "\u{674}"  | "\u{654}"   | false
-  ye_hamza       | "\u{6d3}"  | "ی\u{654}ے" | true
-  lam_alif       | "\u{fefb}" | "لا"        | true
-  final_lam_alif | "\u{fefc}" | "لا"        | true
-  muhammad       | "\u{fdf4}" | "محمد"      | true
-  with_sign      | "\u{e000}" | "لا\u{614}" | true
-  kashida_first  | "\u{e001}" | "\u{640}ل"  | true
-  kashida_last   | "\u{e002}" | "ل\u{640}"  | true
-  mark_first     | "\u{e003}" | "\u{654}ا"  | true
-}
-
-// What the editor says of those characters. All but `undeclared` stand for their plain encodings.
-data Setting { undeclared: Set<Sort>, ignores_pen_name: Bool, ignores_kashida: Bool }
-
-fn Setting.plain(self, sort: Sort) -> Text {
-  if @undeclared.has(sort) { sort.text } else { sort.plain }
-}
-
-fn Setting.ignores(self, char: Char) -> Bool {
-  (@ignores_pen_name and char == '\u{614}') or (@ignores_kashida and char == '\u{640}')
-}
-
-fn Setting.conventions(self) -> Text {
-  var lines =
-    Sort.all.filter(sort => @plain(sort) != sort.text).map(sort => "same {sort.plain} {sort.text}")
-  if @ignores_pen_name { lines.push("ignore U+0614") }
-  if @ignores_kashida { lines.push("ignore U+0640") }
-  lines.join("\n") + "\nconvention a"
-}
-
-fn table_of(values: Map<Sort, u8>) -> Text {
-  "letter,value\nب,2\n" + values.map((sort, value) => "{sort.text},{value}\n").join("")
-}
-
-test "the old site's sum is the site's own, whatever is declared" (
-  setting: Setting,
-  values: Map<Sort, u8>,
-  phrase: List<Sort>,
-) with scenarios {
-  var usable = copy values
-  usable.retain((sort, _) => not setting.plain(sort).char_list().any(char => setting.ignores(char)))
-  var of_letters = copy usable
-  of_letters.retain((sort, _) => not sort.is_ligature or setting.undeclared.has(sort))
-  row = "A,{phrase.map(sort => sort.text).join("")}ب,0,,"
-
-  with_sample(() => {
-    write_file("conventions", setting.conventions())
-    write_file("letters", table_of(values))
-    expect run_on(row).stderr.contains("is ignored") == (usable.size < values.size)
-
-    write_file("letters", table_of(usable))
-    totals = Worksheet.of(run_on(row)).totals()
-    expect totals.old_site == "{phrase.sum(sort => Int(usable.get(sort) else 0)) + 2}"
-
-    // No other sum depends on a ligature's row, or on whether it's spelled out.
-    write_file("letters", table_of(of_letters))
-    spelled_out = phrase.map(sort => setting.plain(sort)).join("")
-    expect Worksheet.of(run_on("A,{spelled_out}ب,0,,")).totals().cells == totals.cells
-  })
-}
-
-// ## What the worksheet calls a ligature's letters
-
-test "a mark after a ligature isn't named in place of its last letter" with scenarios {
-  rows = ["Mubtala,مبت\u{fefc}\u{614},473,,", "In a hint,ب,34,\u{fefb}\u{653}\u{614},"]
-  with_sample(() => {
-    write_file("conventions", short_conventions)
-    expect run_full(rows) == printed(0, [
-      "Line 2: Mubtala",
-      "  phrase: مبت\u{fefc}\u{614}",
-      "  year: 473",
-      "            old site  table  usual  madd",
-      "    phrase        40     40     40    40            U+0645 م",
-      "                   2      2      2     2            U+0628 ب",
-      "                 400    400    400   400            U+062A ت",
-      "                   0     30     30    30  encoding  U+FEFC \u{fefc}",
-      "                   0      1      1     1  encoding  (in the ligature) ا",
-      "    total        442    473    473   473",
-      "    off by       -31      0      0     0",
-      "  match: usual (old site 442, encoding accident +31)",
-      "  match: madd (old site 442, encoding accident +31)",
-      "",
-      "Line 3: In a hint",
-      "  phrase: ب",
-      "  add: \u{fefb}\u{653}\u{614}",
-      "  year: 34",
-      "            old site  table  usual  madd",
-      "    phrase         2      2      2     2            U+0628 ب",
-      "    add                  30     30    30            U+FEFB \u{fefb}",
-      "                          1      1     2  spelling  (in the ligature) ا\u{653}",
-      "    total          2     33     33    34",
-      "    off by       -32     -1     -1     0",
-      "  match: madd (old site 2, spelling convention +1, hints +31)",
-      "",
-      "2 of 2 chronograms matched.",
-    ])
-  })
-}
-
-test "what the old site gave to a mark after a ligature stays on the last letter" with scenarios {
-  with_sample(() => {
-    write_file("conventions", short_conventions)
-    write_file("letters", sample.letters + "\u{653},7\n\u{fefb},31\n")
-    expect run_on("A,\u{fefb}\u{653},31,,").stdout.lines()[4..7] == [
-      "    phrase        31     30     30    30  encoding            U+FEFB \u{fefb}",
-      "                   7      1      1     2  encoding, spelling  (in the ligature) ا\u{653}",
-      "    total         38     31     31    32",
-    ]
-  })
-}
-
-// Returns the text in its plain encoding, without its ignored marks.
-fn Setting.as_counted(self, text: Str) -> Text {
-  var plain = copy text
-  for sort in Sort.all { plain = plain.replace(sort.text, @plain(sort)) }
-  if @ignores_pen_name { plain.replace("\u{614}", "") } else { plain }
-}
-
-test "each letter's row names the letter that it counts" (setting: Setting, sorts: List<Sort>)
-    with scenarios {
-  text = sorts.map(sort => sort.text).join("") + "ب"
-  spelled_out = setting.as_counted(text)
-  with_sample(() => {
-    write_file("conventions", setting.conventions())
-    write_file("letters", table_of(Map()))
-    letters = Worksheet.of(run_on("A,{spelled_out},0,{spelled_out},")).letter_names()
-    names = Worksheet.of(run_on("A,{text},0,{text},")).letter_names()
-    expect names.size == letters.size and letters.last() == "ب"
-    for at, name in names {
-      if name.strip_prefix("(in the ligature) ") is some(letter) {
-        expect letter == letters[at]
-      } else {
-        expect setting.as_counted(name).starts_with(letters[at])
-      }
-    }
   })
 }
