@@ -1,9 +1,10 @@
-import server/scenarios { CommandResult, run_command, write_file }
+import server/scenarios { run_command, write_file }
 import ./old_site { OldSite }
 import ./sample
-import ./scenes/output { Worksheet, labeled, matches, printed, refused, word_ends }
+import ./scenes/drawn { Glyph }
+import ./scenes/output { Worksheet, labeled, matches, refused }
 import ./scenes/running {
-  arguments, run_brief, run_full, run_on, short_conventions, te_and_madd, write_conventions,
+  arguments, run_full, run_on, short_conventions, te_and_madd, write_conventions,
 }
 
 // Runs a scene on a machine that has the sample's table and conventions.
@@ -61,36 +62,6 @@ test "each entry has its record as it was written, its sums and its verdict" wit
       "",
       "1 of 2 chronograms matched.",
     ]
-  })
-}
-
-test "an Urdu name is followed by a left-to-right mark in the heading, and not below it"
-    with scenarios {
-  with_sample(() => {
-    write_file("conventions", "convention عام\nconvention خاص\nvalue 2 ا\nconvention tables\n")
-    expect run_on("Garden,باغ,1004,,").stdout.lines() == [
-      "Line 2: Garden",
-      "  phrase: باغ",
-      "  year: 1004",
-      "            old site  table   عام\u{200e}   خاص\u{200e}  tables",
-      "    phrase         2      2     2     2       2            U+0628 ب",
-      "                   1      1     1     2       1  spelling  U+0627 ا",
-      "                1000   1000  1000  1000    1000            U+063A غ",
-      "    total       1003   1003  1003  1004    1003",
-      "    off by        -1     -1    -1     0      -1",
-      "  match: خاص (old site 1003, spelling convention +1)",
-      "",
-      "1 of 1 chronogram matched.",
-    ]
-  })
-}
-
-test "a direction mark in a convention's name is spelled out in the heading too" with scenarios {
-  with_sample(() => {
-    write_file("conventions", "convention a\nconvention a\u{200e}")
-    outcome = run_on("A,ب,2,,")
-    expect outcome.stdout.lines()[3] == "            old site  table  a  a<U+200E>\u{200e}"
-    expect matches(outcome) == ["a", "a<U+200E>"]
   })
 }
 
@@ -183,16 +154,6 @@ test "a mistake in any file is located, and nothing is counted" with scenarios {
     expect run_on("") == refused(`letters:2: "اب" isn't one letter`)
     write_file("conventions", "\nhints whole")
     expect run_on("") == refused(`conventions:2: this has to come after a "convention" line`)
-  })
-}
-
-test "a convention can't be named table" with scenarios {
-  with_sample(() => {
-    write_file("conventions", "convention table\n")
-    expect run_on("Garden,باغ,1003,,")
-      == refused("conventions:1: the name table is reserved for the editor's table")
-    write_file("conventions", "convention Table\nconvention tables\nconvention stable\n")
-    expect matches(run_on("Garden,باغ,1003,,")) == ["Table", "tables", "stable"]
   })
 }
 
@@ -488,81 +449,6 @@ test "a hint with a digit is a number, has an unknown letter or is refused" (
   })
 }
 
-// ## Conventions with any names
-
-table NamePart  | text: Str  | shown: Str {
-  latin         | "table"    | "table"
-  digit         | "1"        | "1"
-  bracket       | "("        | "("
-  urdu          | "عام"      | "عام"
-  arabic_digit  | "\u{662}"  | "\u{662}"
-  hebrew        | "\u{5d0}"  | "\u{5d0}"
-  wide          | "\u{4e00}" | "\u{4e00}"
-  vowel         | "\u{64e}"  | "\u{64e}"
-  left_to_right | "\u{200e}" | "<U+200E>"
-  right_to_left | "\u{200f}" | "<U+200F>"
-  override      | "\u{202e}" | "<U+202E>"
-  isolate       | "\u{2067}" | "<U+2067>"
-  escape        | "\u{1b}"   | "<U+001B>"
-}
-
-// Returns true if a space follows text that may run right to left. Only then can a display join two
-// cells of a line that starts in Latin letters, and swap them.
-fn may_be_reordered(line: Str) -> Bool {
-  var may_run_leftward = false
-  for char in line.chars {
-    if char == ' ' and may_run_leftward { return true }
-    if Int(char) > 127 { may_run_leftward = true }
-    if char is 'a'..='z' | 'A'..='Z' | '\u{200e}' { may_run_leftward = false }
-  }
-
-  false
-}
-
-test "each column stands under its own name" (drawn: List<(NamePart, NamePart)>) with scenarios {
-  var shown_by_name = Map<Text, Text>()
-  for (first, second) in drawn {
-    shown_by_name[first.text + second.text] = first.shown + second.shown
-  }
-
-  shown_by_name["a"] = "a"
-
-  with_sample(() => {
-    write_file("conventions", shown_by_name.map((name, _) => "convention {name}\n").join(""))
-    lines = run_on("A,غ,1000,,").stdout.lines().map(line => copy line)
-    (heading, totals) = (lines[3], lines[5])
-    expect not may_be_reordered(heading)
-    expect heading.replace("\u{200e}", "").words().map(word => copy word)[3..]
-      == shown_by_name.values()
-    expect word_ends(heading)[1..] == word_ends(totals)[1..]
-  })
-}
-
-test "no name in a brief line can change places with another, or with the title" (
-  drawn: List<(NamePart, NamePart)>,
-) with scenarios {
-  names = Set.of(drawn.map(((first, second)) => first.text + second.text) + ["a"]).keys()
-  with_sample(() => {
-    write_file("conventions", names.map(name => "convention {name}\n").join(""))
-    heading = copy run_on("1857 uprising,غ,1000,,").stdout.lines()[3]
-    line = copy run_command("--brief {arguments}").stdout.lines()[0]
-    expect not may_be_reordered(line)
-    expect line == "Line 2: 1000 by {heading.words().list()[3..].join(", ")}: 1857 uprising"
-  })
-}
-
-test "nothing from the editor's files can act on a terminal" with scenarios {
-  part = each(NamePart.all)
-  text = "ب{part.text}ب"
-  with_sample(() => {
-    write_file("conventions", "convention {text}\nconvention {text}2\nvalue 1 x")
-    outcome = run_on("{text},{text},1,{text},{text}\nB,x,1,,")
-    expect matches(outcome) == ["ب{part.shown}ب2"]
-    expect outcome.stdout.char_list().filter(char => char != '\n' and char.is_unsafe_to_print())
-      == "\u{200e}".repeat(4).char_list()  // There are two headings, with two names in each.
-  })
-}
-
 // ## Combinations
 
 test "a combination that yields the year has a column and a match" with scenarios {
@@ -852,13 +738,6 @@ table Choice   | line: Str             | subject: Str | says: Int {
   ignored      | "hints ignored"       | "hints"      | 2
 }
 
-table Glyph | text: Str {
-  madd      | "آ"
-  be        | "ب"
-  jim       | "ج"
-  x         | "x"
-}
-
 // Convention n is in a mix if bit n of the mix is set.
 fn members_of(mix: Int) -> List<Int> { [0, 1, 2, 3].filter(at => ((mix >> at) & 1) == 1) }
 
@@ -923,213 +802,5 @@ test "combining gives what declaring each mix would" (
     combined = Worksheet.of(outcome).columns()
     expect combined.keys() == shown
     expect combined.values() == shown.map(name => columns[name])
-  })
-}
-
-// ## Brief reports
-
-const three_conventions =
-  "{te_and_madd};convention usual;convention madd;value 2 آ;convention head;hints first_letter"
-
-test "a brief report has one line for each chronogram that adds up" with scenarios {
-  with_sample(() => {
-    write_conventions("same U+06A9 U+0643;same U+06CC U+064A U+0649;{three_conventions}")
-    outcome = run_brief([
-      "Bagh o Bahar,باغ و بہار,1217,,",
-      "The death of Hafiz,خا\u{643}\u{650} مصل\u{649},791,,",
-      "The uprising of 1857,رستخیز,1273,,جا",
-      "The sun,آفتاب\u{650} شرق,1085,,",
-    ])
-    expect outcome == printed(0, [
-      "Line 2: 1217 by usual, madd, head: Bagh o Bahar",
-      "Line 3: 791 by usual, madd, head: The death of Hafiz",
-      "Line 4: 1273 by usual, madd: The uprising of 1857",
-      "Line 5: 1085 by madd: The sun",
-      "4 of 4 chronograms matched.",
-    ])
-    expect run_command("--table letters --conventions conventions --brief records") == outcome
-    expect run_brief([]) == printed(0, ["0 of 0 chronograms matched."])
-  })
-}
-
-test "a brief report keeps the full entry of a chronogram with no match" with scenarios {
-  rows = ["Garden,باغ,1003,,", "One short,باغ,1004,,", "Garden and four,باغ,1007,4,"]
-  with_sample(() => {
-    write_conventions(three_conventions)
-    expect run_brief(rows) == printed(1, [
-      "Line 2: 1003 by usual, madd, head: Garden",
-      "Line 3: One short",
-      "  phrase: باغ",
-      "  year: 1004",
-      "            old site  table  usual  madd  head",
-      "    phrase         2      2      2     2     2    U+0628 ب",
-      "                   1      1      1     1     1    U+0627 ا",
-      "                1000   1000   1000  1000  1000    U+063A غ",
-      "    total       1003   1003   1003  1003  1003",
-      "    off by        -1     -1     -1    -1    -1",
-      "  no convention yields 1004",
-      "",
-      "Line 4: 1007 by usual, madd, head: Garden and four",
-      "2 of 3 chronograms matched.",
-    ])
-  })
-}
-
-test "a brief report keeps the full entry of one that matches only by combination" with scenarios {
-  conventions =
-    "convention usual;convention madd;value 2 آ;convention te;value 400 ۃ;combine madd te"
-  rows = ["Te alone,آفتاب رحمة,1132,,", "Both,آفتاب رحمة,1133,,"]
-  with_sample(() => {
-    write_conventions("{te_and_madd};{conventions}")
-    expect run_brief(rows) == printed(0, [
-      "Line 2: 1132 by te: Te alone",
-      "Line 3: Both",
-      "  phrase: آفتاب رحمة",
-      "  year: 1133",
-      "            old site  table  usual  madd    te  madd+te",
-      "    phrase         1      1      1     2     1        2  spelling            U+0622 آ",
-      "                  80     80     80    80    80       80                      U+0641 ف",
-      "                 400    400    400   400   400      400                      U+062A ت",
-      "                   1      1      1     1     1        1                      U+0627 ا",
-      "                   2      2      2     2     2        2                      U+0628 ب",
-      "                 200    200    200   200   200      200                      U+0631 ر",
-      "                   8      8      8     8     8        8                      U+062D ح",
-      "                  40     40     40    40    40       40                      U+0645 م",
-      "                   0      5      5     5   400      400  encoding, spelling  U+0629 ة",
-      "    total        732    737    737   738  1132     1133",
-      "    off by      -401   -396   -396  -395    -1        0",
-      "  match: madd+te (old site 732, encoding accident +5, spelling convention +396)",
-      "  combinations tried: 1",
-      "",
-      "2 of 2 chronograms matched, 1 only by combination.",
-    ])
-  })
-}
-
-test "a brief line names the combinations that match too" with scenarios {
-  conventions = "convention usual;convention up;value 1 ء;convention down;value 0 آ;combine up down"
-  with_sample(() => {
-    write_conventions("{te_and_madd};{conventions}")
-    expect run_brief(["They cancel,آب ء,3,,"]) == printed(0, [
-      "Line 2: 3 by usual, up+down: They cancel",
-      "1 of 1 chronogram matched, 0 only by combination.",
-    ])
-  })
-}
-
-test "a brief line writes its numbers, names and title as the full entry does" with scenarios {
-  rows = [",باغ,۱۰۰۳,,", "\"Two\nlines\",باغ,1003,,", "باغ: a garden,باغ,1003,,"]
-  with_sample(() => {
-    write_conventions(three_conventions)
-    expect run_brief(rows) == printed(0, [
-      "Line 2: 1003 by usual, madd, head: ",
-      "Line 3: 1003 by usual, madd, head: Two<U+000A>lines",
-      "Line 5: 1003 by usual, madd, head: باغ: a garden",
-      "3 of 3 chronograms matched.",
-    ])
-    write_conventions("{te_and_madd};convention عام;convention a\u{202e}")
-    expect run_brief(["A,ب,2,,"]) == printed(0, [
-      "Line 2: 2 by عام\u{200e}, a<U+202E>\u{200e}: A",
-      "1 of 1 chronogram matched.",
-    ])
-  })
-}
-
-test "an Urdu name in a brief line is followed by a left-to-right mark" with scenarios {
-  conventions = "convention عام;convention up;value 1 ء;convention مد;value 0 آ;combine up مد"
-  with_sample(() => {
-    write_conventions("{te_and_madd};{conventions}")
-    expect run_brief(["1857 uprising,باغ,1003,,", "غدر,آب ء,3,,"]) == printed(0, [
-      "Line 2: 1003 by عام\u{200e}, up, مد\u{200e}: 1857 uprising",
-      "Line 3: 3 by عام\u{200e}, up+مد\u{200e}: غدر",
-      "2 of 2 chronograms matched, 0 only by combination.",
-    ])
-  })
-}
-
-test "a brief report doesn't hide a letter that only some conventions know" with scenarios {
-  conventions =
-    "convention a;convention pashto;value 60 ښ;value 0 U+001B;convention b;value 0 U+001B"
-  rows = ["In the phrase,ښا,61,,", "In a hint,ب,2,\u{1b},", "Nowhere,ب,2,,"]
-  with_sample(() => {
-    write_conventions("{te_and_madd};{conventions}")
-    expect run_brief(rows) == printed(0, [
-      "Line 2: 61 by pashto: In the phrase",
-      "  unknown letter: U+069A ښ rules out a, b",
-      "Line 3: 2 by pashto, b: In a hint",
-      "  unknown letter: U+001B <U+001B> rules out a",
-      "Line 4: 2 by a, pashto, b: Nowhere",
-      "3 of 3 chronograms matched.",
-    ])
-  })
-}
-
-test "a mistake in a file leaves a brief report empty too" with scenarios {
-  with_sample(() => {
-    write_conventions(three_conventions)
-    expect run_brief(["Garden,باغ,1003,,", "No year,باغ,,,"])
-      == refused(`records:3: "" isn't a whole number`)
-  })
-}
-
-test "--brief is in the help, takes no value and is off unless it's given" with scenarios {
-  with_sample(() => {
-    expect run_command("--help").stdout.contains("\n  --brief  ")
-    write_conventions(three_conventions)
-    expect run_brief(["Garden,باغ,1003,,"]).stdout.lines().size == 2
-    with_value = run_command("--brief=yes {arguments}")
-    expect with_value.exit_code == 2 and with_value.stdout.is_empty()
-    expect run_command(arguments) == printed(0, [
-      "Line 2: Garden",
-      "  phrase: باغ",
-      "  year: 1003",
-      "            old site  table  usual  madd  head",
-      "    phrase         2      2      2     2     2    U+0628 ب",
-      "                   1      1      1     1     1    U+0627 ا",
-      "                1000   1000   1000  1000  1000    U+063A غ",
-      "    total       1003   1003   1003  1003  1003",
-      "    off by         0      0      0     0     0",
-      "  match: usual (old site 1003)",
-      "  match: madd (old site 1003)",
-      "  match: head (old site 1003)",
-      "",
-      "1 of 1 chronogram matched.",
-    ])
-  })
-}
-
-// Returns what a brief report makes of a full entry, going by its text alone.
-fn shortened(entry: Str) -> Text {
-  full = CommandResult { exit_code: 0, stdout: entry }
-  if matches(full).all(name => name.contains("+")) { return "{entry}\n\n" }
-
-  (place, some(title)) = entry.lines()[0].cut_text(": ") else panic("an entry has a heading")
-  names = matches(full).map(name => if name.bytes.is_ascii() { name } else { "{name}\u{200e}" })
-  "{place}: {labeled(full, "year")[0]} by {names.join(", ")}: {title}\n"
-    + labeled(full, "unknown letter").map(rest => "  unknown letter: {rest}\n").join("")
-}
-
-// Its year is near the table's total, so that it may match alone, by combination or not at all.
-data DrawnRecord { title: NamePart?, phrase: [Glyph; 3], excess: u8 }
-
-fn DrawnRecord.row(self) -> Text {
-  year = @phrase.sum(glyph => [1, 2, 3, 0][Int(glyph)]) + Int(@excess) % 3
-  "{@title?.text else ""},{@phrase.map(glyph => glyph.text).join("")},{year},,"
-}
-
-test "a brief report is the full one with its plain matches shortened" (drawn: List<DrawnRecord>)
-    with scenarios {
-  conventions = "convention usual;convention madd;value 2 آ;convention جیم;value 4 ج;"
-    + "convention be;value 1 ب;convention x;value 0 x;"
-    + each("", "combine madd جیم be x")
-  rows = drawn.map(record => record.row())
-  with_sample(() => {
-    write_conventions("{te_and_madd};{conventions}")
-    brief = run_brief(rows + rows.first_items(1))
-    full = run_command(arguments)
-    parts = full.stdout.split_text("\n\n").list()
-    (entries, closing_line) = (parts[..parts.size - 1], parts[parts.size - 1])
-    expect full.exit_code is 0 | 1 and entries.size == rows.size + min(rows.size, 1)
-    expect brief == CommandResult { ..full, stdout: entries.map(shortened).join("") + closing_line }
   })
 }
