@@ -129,6 +129,21 @@ test "a brief report doesn't hide a letter that only some conventions know" with
   })
 }
 
+test "a brief report gives an unknown letter in a hint that wouldn't be counted" with scenarios {
+  rows = ["In the phrase,ښا,61,,", "In a hint,ب,62,ښ,", "Nowhere,ب,2,,"]
+  with_sample(() => {
+    write_conventions("convention usual;convention pashto;value 60 ښ;convention bare;hints ignored")
+    expect run_brief(rows) == printed(0, [
+      "Line 2: 61 by pashto: In the phrase",
+      "  unknown letter: U+069A ښ rules out usual, bare",
+      "Line 3: 62 by pashto: In a hint",
+      "  unknown letter: U+069A ښ rules out usual, bare",
+      "Line 4: 2 by usual, pashto, bare: Nowhere",
+      "3 of 3 chronograms matched.",
+    ])
+  })
+}
+
 test "a mistake in a file leaves a brief report empty too" with scenarios {
   with_sample(() => {
     write_conventions(three_conventions)

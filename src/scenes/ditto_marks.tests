@@ -30,8 +30,9 @@ test "ditto marks that pair up across the end of a row can't swallow the next" w
 }
 
 test "two bare ditto marks can't swallow a row of the table" with scenarios {
+  unseen = each("", "\u{200f}")
   with_sample(() => {
-    write_file("letters", "letter,value,note\nا,1,abjad\nب,2,\"\nج,3,\"\n")
+    write_file("letters", "letter,value,note\nا,1,abjad\nب,2,\"{unseen}\nج,3,\"\n")
     expect run_on("A,ا,1,,") == refused_for_ditto("letters:3")
   })
 }

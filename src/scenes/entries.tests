@@ -2,8 +2,8 @@
 import server/scenarios { write_file }
 import ../main { with_sample }
 import ../sample
-import ./output { labeled, matches }
-import ./running { run_on }
+import ./output { labeled, matches, printed }
+import ./running { run_full, run_on, write_conventions }
 
 test "each entry has its record as it was written, its sums and its verdict" with scenarios {
   with_sample(() => {
@@ -72,6 +72,39 @@ test "a match says why the old site missed it" with scenarios {
       == ["long-madd (old site 3, spelling convention +1)"]
     expect labeled(run_on("A,رحم\u{629},650,2,"), "match")
       == ["full-te (old site 248, encoding accident +5, spelling convention +395, hints +2)"]
+  })
+}
+
+test "a letter that the table lacks is all spelling, and causes that cancel are given"
+    with scenarios {
+  rows = ["Only a convention values it,ا\u{654}ب,3,,", "They cancel,اب,3,,"]
+  with_sample(() => {
+    write_conventions("convention seat;value 1 U+0627+0654;convention swap;value 2 ا;value 1 ب")
+    expect run_full(rows) == printed(0, [
+      "Line 2: Only a convention values it",
+      "  phrase: ا\u{654}ب",
+      "  year: 3",
+      "            old site  table  seat  swap",
+      "    phrase         1      ?     1     ?  encoding, spelling  U+0627+0654 ا\u{654}",
+      "                   2      2     2     1  spelling            U+0628 ب",
+      "    total          3      ?     3     ?",
+      "    off by         0      ?     0     ?",
+      "  unknown letter: U+0627+0654 ا\u{654} rules out swap",
+      "  match: seat (old site 3, encoding accident -1, spelling convention +1)",
+      "",
+      "Line 3: They cancel",
+      "  phrase: اب",
+      "  year: 3",
+      "            old site  table  seat  swap",
+      "    phrase         1      1     1     2  spelling  U+0627 ا",
+      "                   2      2     2     1  spelling  U+0628 ب",
+      "    total          3      3     3     3",
+      "    off by         0      0     0     0",
+      "  match: seat (old site 3)",
+      "  match: swap (old site 3, spelling convention 0)",
+      "",
+      "2 of 2 chronograms matched.",
+    ])
   })
 }
 

@@ -2,8 +2,8 @@
 import server/scenarios { write_file }
 import ../main { with_sample }
 import ../sample
-import ./output { labeled, matches, refused }
-import ./running { run_on }
+import ./output { labeled, matches, printed, refused }
+import ./running { run_full, run_on, write_conventions }
 
 test "every hint is listed and counted, even if it's repeated" (amounts: List<u8>) with scenarios {
   hints = (amounts + amounts).map(amount => "{amount}") + ["جا"]
@@ -19,6 +19,53 @@ test "only semicolons separate hints" with scenarios {
   (between, hints) = each((";", 2), ("؛", 2), ("،", 1), ("\n", 1))
   with_sample(() => {
     expect labeled(run_on("A,باغ,1010,\"جا{between}دل\","), "add").size == hints
+  })
+}
+
+test "each hint has its own first letter, and a comma doesn't start one" with scenarios {
+  rows = ["Two hints,باغ,1006,جا؛ دل,\u{200f}۴", "One hint,باغ,1006,جا، دل,"]
+  with_sample(() => {
+    write_conventions(
+      "ignore U+0020 U+060C;convention usual;convention head;hints first_letter;convention bare;hints ignored"
+    )
+    expect run_full(rows) == printed(0, [
+      "Line 2: Two hints",
+      "  phrase: باغ",
+      "  add: جا",
+      "  add: دل",
+      "  subtract: 4",
+      "  year: 1006",
+      "              old site  table  usual  head  bare",
+      "    phrase           2      2      2     2     2    U+0628 ب",
+      "                     1      1      1     1     1    U+0627 ا",
+      "                  1000   1000   1000  1000  1000    U+063A غ",
+      "    add                     3      3     3     .    U+062C ج",
+      "                            1      1     .     .    U+0627 ا",
+      "    add                     4      4     4     .    U+062F د",
+      "                           30     30     .     .    U+0644 ل",
+      "    subtract               -4     -4    -4     .",
+      "    total         1003   1037   1037  1006  1003",
+      "    off by          -3     31     31     0    -3",
+      "  match: head (old site 1003, hints +3)",
+      "",
+      "Line 3: One hint",
+      "  phrase: باغ",
+      "  add: جا، دل",
+      "  year: 1006",
+      "            old site  table  usual  head  bare",
+      "    phrase         2      2      2     2     2    U+0628 ب",
+      "                   1      1      1     1     1    U+0627 ا",
+      "                1000   1000   1000  1000  1000    U+063A غ",
+      "    add                   3      3     3     .    U+062C ج",
+      "                          1      1     .     .    U+0627 ا",
+      "                          4      4     .     .    U+062F د",
+      "                         30     30     .     .    U+0644 ل",
+      "    total       1003   1041   1041  1006  1003",
+      "    off by        -3     35     35     0    -3",
+      "  match: head (old site 1003, hints +3)",
+      "",
+      "2 of 2 chronograms matched.",
+    ])
   })
 }
 
@@ -64,6 +111,15 @@ test "a hint's digits can't be lost to a line that ignores them or values them" 
     expect run_on("A,رستخیز,1277,,۱۲۔") == refused("records:2: {message}")
     expect run_on("A,رستخیز,1273,,جا۱۲")
       == refused(`records:2: "جا۱۲" isn't a whole number, so its digits wouldn't count as one`)
+  })
+}
+
+test "an ignored digit is refused among a hint's words, though a phrase may have one"
+    with scenarios {
+  with_sample(() => {
+    write_conventions("ignore U+0020 ۴;convention usual")
+    expect run_full(["In the phrase,باغ ۴,1003,,", "Among words,باغ,1007,جا ۴,"])
+      == refused(`records:3: "جا ۴" isn't a whole number, so its digits wouldn't count as one`)
   })
 }
 

@@ -1,8 +1,8 @@
 // What counts as a letter, and what becomes of one that has no value.
 import server/scenarios { write_file }
 import ../main { with_sample }
-import ./output { labeled, matches, refused }
-import ./running { run_on }
+import ./output { labeled, matches, printed, refused }
+import ./running { run_full, run_on, write_conventions }
 
 test "a phrase with no letters is refused" with scenarios {
   with_sample(() => {
@@ -17,6 +17,42 @@ test "an ignored sign beside a word, or an ignored digit in a phrase, counts for
     expect run_on(`A,"باغ "" ؟",1007,جا، ؟,`).exit_code == 0
     write_file("conventions", "ignore U+0020 ۴\nconvention a")
     expect matches(run_on("A,باغ ۴,1003,,")) == ["a"]
+  })
+}
+
+test "an ignored mark goes, but a hamza on an ignored kashida is unknown" with scenarios {
+  rows = [
+    "Marks that go,م\u{64f}ح\u{640}م\u{651}\u{64e}د\u{614},92,,",
+    "A hamza on a kashida,ب\u{640}\u{654},2,,",
+  ]
+  with_sample(() => {
+    write_conventions("ignore U+0640 U+0614;convention usual")
+    expect run_full(rows) == printed(1, [
+      "Line 2: Marks that go",
+      "  phrase: م\u{64f}ح\u{640}م\u{651}\u{64e}د\u{614}",
+      "  year: 92",
+      "            old site  table  usual",
+      "    phrase        40     40     40    U+0645 م",
+      "                   8      8      8    U+062D ح",
+      "                  40     40     40    U+0645 م",
+      "                   4      4      4    U+062F+0614 د\u{614}",
+      "    total         92     92     92",
+      "    off by         0      0      0",
+      "  match: usual (old site 92)",
+      "",
+      "Line 3: A hamza on a kashida",
+      "  phrase: ب\u{640}\u{654}",
+      "  year: 2",
+      "            old site  table  usual",
+      "    phrase         2      2      2           U+0628 ب",
+      "                   0      ?      ?  unknown  U+0640+0654 \u{640}\u{654}",
+      "    total          2      ?      ?",
+      "    off by         0      ?      ?",
+      "  unknown letter: U+0640+0654 \u{640}\u{654} rules out every convention",
+      "  no convention yields 2",
+      "",
+      "1 of 2 chronograms matched.",
+    ])
   })
 }
 

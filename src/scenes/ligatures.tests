@@ -3,7 +3,7 @@ import server/scenarios { write_file }
 import ../main { with_sample }
 import ../sample
 import ./output { labeled, matches, printed, refused }
-import ./running { run_full, run_on, short_conventions }
+import ./running { run_full, run_on, short_conventions, write_conventions }
 
 // ## What the sample makes of them
 
@@ -81,6 +81,30 @@ test "such a row counts for the old site alone, on the first letter" with scenar
       "    off by       -10      0      0     0",
       "  match: usual (old site 30, encoding accident +10)",
       "  match: madd (old site 30, encoding accident +10)",
+      "",
+      "1 of 1 chronogram matched.",
+    ])
+  })
+}
+
+test "two characters for the same letters may have different rows" with scenarios {
+  rows = ["Two rows,\u{fefb} ب\u{fefc},64,,"]
+  with_sample(() => {
+    write_file("letters", sample.letters + "\u{fefb},31\n\u{fefc},5\n")
+    write_conventions("same U+0644+0627 U+FEFB U+FEFC;ignore U+0020;convention usual")
+    expect run_full(rows) == printed(0, [
+      "Line 2: Two rows",
+      "  phrase: \u{fefb} ب\u{fefc}",
+      "  year: 64",
+      "            old site  table  usual",
+      "    phrase        31     30     30  encoding  U+FEFB \u{fefb}",
+      "                   0      1      1  encoding  (in the ligature) ا",
+      "                   2      2      2            U+0628 ب",
+      "                   5     30     30  encoding  U+FEFC \u{fefc}",
+      "                   0      1      1  encoding  (in the ligature) ا",
+      "    total         38     64     64",
+      "    off by       -26      0      0",
+      "  match: usual (old site 38, encoding accident +26)",
       "",
       "1 of 1 chronogram matched.",
     ])
