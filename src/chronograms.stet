@@ -1,9 +1,11 @@
 // Reads the recorded chronograms.
 part equivalence, unknowns
 
-import unicode
 import ./counting { Amount, Hint, Puzzle, Sign }
-import ./notation { Mistake, is_number, read_number, separates_hints, spells_number, unpadded }
+import ./hints { split_hints }
+import ./mistake { Mistake }
+import ./numbers { is_number, read_number, spells_number }
+import ./padding { unpadded }
 import ./rules { Rules }
 import ./sheet
 import ./verse { Verse }
@@ -61,12 +63,6 @@ fn read_phrase(cell: Str, line: Int, rules: Rules) -> Verse {
   phrase = Verse.read(cell)
   if rules.lacks_letters(phrase) { fail Mistake { line, message: "the phrase has no letters" } }
   phrase
-}
-
-fn split_hints(cell: Str) -> List<Text> {
-  unicode.split_where(cell, separates_hints)
-    .map(part => copy unicode.trim(part))
-    .filter(hint => not unpadded(hint).is_empty())
 }
 
 fn read_hints(sign: Sign, cell: Str, line: Int, rules: Rules) -> List<RecordedHint> {

@@ -1,5 +1,6 @@
 import ./declarations { Declarations }
 import ./helpers { refusal }
+import ./mistake { Mistake }
 import ./notation { code_points }
 import ./sample
 

@@ -2,7 +2,10 @@
 import unicode
 import ./counting { HintReading, Values }
 import ./encodings { Encodings, Letter }
-import ./notation { Mistake, are_alike_in_hints, code_points, read_chars, read_number, text_of }
+import ./hints { are_alike_in_hints }
+import ./mistake { Mistake }
+import ./notation { code_points, read_chars, text_of }
+import ./numbers { read_number }
 import ./verse { Verse, is_mark }
 
 // The name of the worksheet's column for the editor's table.

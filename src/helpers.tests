@@ -1,5 +1,5 @@
 // Helpers for the tests of several modules.
-import ./notation { Mistake }
+import ./mistake { Mistake }
 import ./verse { AlteredText }
 
 // Makes a file from its lines, which have semicolons between them so that a case fits on one line.

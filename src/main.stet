@@ -9,8 +9,9 @@ import ./chronograms { Chronogram, has_letters_throughout }
 import ./combinations { Members, is_tried, yields_together }
 import ./counting { Puzzle, yields_year }
 import ./declarations { Declarations }
+import ./display { printable }
 import ./findings { Finding }
-import ./notation { Mistake, printable }
+import ./mistake { Mistake }
 import ./old_site { OldTable }
 import ./report
 import ./rules { Rules }

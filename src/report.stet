@@ -2,9 +2,10 @@
 import ./chronograms { Chronogram, RecordedHint }
 import ./comparison { Explanation }
 import ./counting { Convention, Puzzle }
+import ./display { marked_name, printable }
 import ./encodings { Letter }
 import ./findings { Finding, Match }
-import ./notation { code_points, marked_name, printable, text_of }
+import ./notation { code_points, text_of }
 import ./rules { Rules }
 import ./worksheet
 

@@ -3,7 +3,7 @@ import unicode
 import ./counting { Convention, Values }
 import ./declarations { Declarations, Declared, set_value, without_ignored }
 import ./encodings { Encodings, Letter, Written, letters_in }
-import ./notation { read_number }
+import ./numbers { read_number }
 import ./sheet
 import ./verse { Verse, is_mark, without_vowel_marks }
 

@@ -1,6 +1,6 @@
 import ./counting { Puzzle }
 import ./helpers { refusal }
-import ./notation { Mistake }
+import ./mistake { Mistake }
 import ./sample
 
 test "a convention changes only the letters that it names" {

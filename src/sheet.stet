@@ -1,6 +1,7 @@
 // Reads a CSV file that has a header, and keeps each row's line number for messages.
 import csv
-import ./notation { Mistake, is_padding }
+import ./mistake { Mistake }
+import ./padding { is_padding }
 
 pub type Row { pub readonly line: Int, cells: Map<Text, Text> }
 

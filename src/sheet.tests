@@ -1,4 +1,6 @@
 import ./helpers { refusal }
+import ./mistake { Mistake }
+import ./padding { is_padding }
 
 fn verdict_on(text: Str) -> Text { refusal(() => read(text, ["a"])) }
 

@@ -7,9 +7,10 @@ import ./chronograms { Chronogram, RecordedHint }
 import ./comparison { is_encoding_accident, is_variant }
 import ./counting { Convention, Sign }
 import ./declarations { table_column }
+import ./display { marked_name, printable }
 import ./encodings { Letter, Written }
 import ./findings { Finding }
-import ./notation { code_points, marked_name, printable, text_of }
+import ./notation { code_points, text_of }
 import ./rules { Rules }
 
 const unknown = "?"
