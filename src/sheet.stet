@@ -36,9 +36,19 @@ fn holds_a_row(cell: Str) -> Bool {
 // One row's last ditto mark can also pair with the next row's first, so that the line break and the
 // commas fall in different cells. Each of the lines then has enough commas for a whole row.
 fn is_several_rows(cells: [Text]) -> Bool {
-  typed = cells.map(cell => if may_follow_ditto(cell) { "\"{cell}\"" } else { "" }).join(",")
-  lines = typed.lines().filter(line => not line.is_empty())
+  outline = with_quotes_as_dittos(cells)
+  lines = outline.lines().filter(line => not line.is_empty())
   lines.size > 1 and lines.all(line => line.count(",") >= cells.size - 1)
+}
+
+// Returns an outline of the row in which every comma would end a cell, and every line break a row,
+// if its quotes were ditto marks.
+//
+// A cell that can't have been opened by a ditto mark is left blank, since any commas and line
+// breaks in it are its own text. The others get their quotes back, so that a line which has only a
+// ditto mark isn't taken for an empty one.
+fn with_quotes_as_dittos(cells: [Text]) -> Text {
+  cells.map(cell => if may_follow_ditto(cell) { "\"{cell}\"" } else { "" }).join(",")
 }
 
 // The next thing to be seen after a ditto mark is the end of its cell or of its row.
