@@ -138,10 +138,10 @@ pub fn combine(rules: Rules, members: [Size]) -> Convention {
   }
 
   name = members.map(member => rules.declared[member].name).join(joiner)
-  Convention { name, values, hints: reading_in(rules, members) }
+  Convention { name, values, hints: combined_reading(rules, members) }
 }
 
-fn reading_in(rules: Rules, members: [Size]) -> HintReading {
+fn combined_reading(rules: Rules, members: [Size]) -> HintReading {
   claim result == joint_reading(rules, members)
 
   for member in reverse members {
@@ -198,25 +198,25 @@ fn has_idle(rules: Rules, members: [Size], terms: [Term]) -> Bool {
     others = members.filter(other => other != member)
     terms.all(term => {
       not touches(rules, member, term)
-        or cell_in(rules, members, term) == cell_in(rules, others, term)
+        or combined_cell(rules, members, term) == combined_cell(rules, others, term)
     })
   })
 }
 
 // Returns a cell of the combination's column, without the cost of building all of its values.
-fn cell_in(rules: Rules, members: [Size], term: Term) -> Cell {
+fn combined_cell(rules: Rules, members: [Size], term: Term) -> Cell {
   claim result == joint_cell(rules, members, term)
 
   value: u32? = match term.item {
     :number(number) => number
-    :letter(letter) => value_in(rules, members, letter)
+    :letter(letter) => combined_value(rules, members, letter)
   }
 
-  term.cell(value, reading_in(rules, members))
+  term.cell(value, combined_reading(rules, members))
 }
 
 // The last member to give a value wins, as in `combine`.
-fn value_in(rules: Rules, members: [Size], letter: Letter) -> u32? {
+fn combined_value(rules: Rules, members: [Size], letter: Letter) -> u32? {
   claim result == joint_value(rules, members, letter)
 
   for at, member in reverse members {

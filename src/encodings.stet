@@ -7,37 +7,40 @@ pub type Letter = List<Char>
 
 // The plain encoding of each character that the editor has declared to have one. Replacing single
 // characters, and not sequences, is what makes an equivalence hold whatever stands beside it.
-pub type Encodings { pub readonly declared: Map<Char, List<Char>> }
-  claim every _, plain in @declared {
-    every char in plain { not @declared.has(char) }
+pub type Encodings { pub readonly plain_by_char: Map<Char, List<Char>> }
+  claim every _, plain in @plain_by_char {
+    every char in plain { not @plain_by_char.has(char) }
   }
   // Stripping comes first, so it mustn't touch either side of an equivalence.
-  claim every char, plain in @declared {
+  claim every char, plain in @plain_by_char {
     not is_vowel_mark(char) and every part in plain { not is_vowel_mark(part) }
   }
 
 pub type Conflict = declared_twice(Char) | also_plain(Char)
 
-pub fn Encodings.new() -> Encodings { Encodings { declared: Map() } }
+pub fn Encodings.new() -> Encodings { Encodings { plain_by_char: Map() } }
 
 pub fn Encodings.declare(edit self, char: Char, plain: [Char]) {
   require not plain.is_empty()
   proved require not is_vowel_mark(char) and every part in plain { not is_vowel_mark(part) }
 
-  claim if succeeds { @declared.get(char) == plain }
-  claim every earlier, its_plain in old @declared { @declared.get(earlier) == its_plain }
+  claim if succeeds { @plain_by_char.get(char) == plain }
+  claim every earlier, its_plain in old @plain_by_char { @plain_by_char.get(earlier) == its_plain }
 
-  if @declared.has(char) { fail Conflict.declared_twice(char) }
+  if @plain_by_char.has(char) { fail Conflict.declared_twice(char) }
   if plain.has(char) { fail Conflict.also_plain(char) }
-  for _, other in @declared {
+  for _, other in @plain_by_char {
     if other.has(char) { fail Conflict.also_plain(char) }
   }
 
-  if plain.first_where(part => @declared.has(part)) is some(part) { fail Conflict.also_plain(part) }
-  @declared[char] = plain
+  if plain.first_where(part => @plain_by_char.has(part)) is some(part) {
+    fail Conflict.also_plain(part)
+  }
+
+  @plain_by_char[char] = plain
 }
 
-fn Encodings.plain(self, char: Char) -> List<Char> { @declared.get(char) else [char] }
+fn Encodings.plain(self, char: Char) -> List<Char> { @plain_by_char.get(char) else [char] }
 
 pub fn Encodings.letters(self, text: [Char]) -> List<Letter> {
   claim result == letters_in(@plain_text(text))
@@ -90,7 +93,7 @@ pub fn Encodings.as_written(self, text: [Char]) -> List<Written> {
 
 // The text, with each declared character replaced by its plain encoding.
 pub spec fn Encodings.plain_text(self, text: [Char]) -> [Char] {
-  text.flat_map(char => if @declared.has(char) { @declared[char] } else { [char] })
+  text.flat_map(char => if @plain_by_char.has(char) { @plain_by_char[char] } else { [char] })
 }
 
 // The text, cut before each character that isn't a mark.
@@ -113,17 +116,17 @@ pub proof fn equivalents_are_the_same_letters(
   char: Char,
   after: [Char],
 ) {
-  require encodings.declared.has(char)
-  require before.size + encodings.declared[char].size + 1 + after.size <= 1 << 48
+  require encodings.plain_by_char.has(char)
+  require before.size + encodings.plain_by_char[char].size + 1 + after.size <= 1 << 48
 
   claim encodings.letters(before + [char] + after)
-    == encodings.letters(before + encodings.declared[char] + after)
+    == encodings.letters(before + encodings.plain_by_char[char] + after)
 
-  plain_is_unchanged(encodings, encodings.declared[char])
+  plain_is_unchanged(encodings, encodings.plain_by_char[char])
 }
 
 pub proof fn plain_is_unchanged(encodings: Encodings, text: [Char]) {
-  require every char in text { not encodings.declared.has(char) }
+  require every char in text { not encodings.plain_by_char.has(char) }
 
   claim encodings.plain_text(text) == text
 

@@ -16,13 +16,13 @@ pub proof fn equivalents_have_one_plain_form(
   char: Char,
   after: [Char],
 ) {
-  require rules.encodings.declared.has(char)
+  require rules.encodings.plain_by_char.has(char)
   require one.written.char_list() == before + [char] + after
-  require other.written.char_list() == before + rules.encodings.declared[char] + after
+  require other.written.char_list() == before + rules.encodings.plain_by_char[char] + after
 
   claim rules.plain_form(one) == rules.plain_form(other)
 
-  plain = rules.encodings.declared[char]
+  plain = rules.encodings.plain_by_char[char]
   prove without_vowel_marks(plain) == plain
   prove without_vowel_marks([char]) == [char]
   plain_is_unchanged(rules.encodings, plain)

@@ -24,12 +24,12 @@ pub fn describe(chronogram: Chronogram, rules: Rules, finding: Finding, is_brief
 // An unknown letter is always reported, even if it rules out only some of the conventions.
 fn brief_lines(chronogram: Chronogram, rules: Rules, finding: Finding) -> List<Text> {
   claim result.first() == brief_line(chronogram, finding)
-  claim every line in unknown_letters(rules.conventions, finding.puzzle) {
+  claim every line in unknown_letter_lines(rules.conventions, finding.puzzle) {
     result.has(printable(line))
   }
 
   [brief_line(chronogram, finding)]
-    + unknown_letters(rules.conventions, finding.puzzle).map(line => printable(line))
+    + unknown_letter_lines(rules.conventions, finding.puzzle).map(line => printable(line))
 }
 
 // The title comes last, so that right-to-left text in it can't reorder the rest.
@@ -43,7 +43,7 @@ fn entry_lines(chronogram: Chronogram, rules: Rules, finding: Finding) -> List<T
 
   var lines = heading(chronogram).map(line => printable(line))
   for line in worksheet.lines(chronogram, rules, finding) { lines.push("    {line}") }
-  lines.append(unknown_letters(rules.conventions, finding.puzzle).map(line => printable(line)))
+  lines.append(unknown_letter_lines(rules.conventions, finding.puzzle).map(line => printable(line)))
   for found in finding.matches { lines.push(printable(match_line(found))) }
   if finding.matches.is_empty() { lines.push("  no convention yields {chronogram.year}") }
   if finding.combinations_tried > 0 {
@@ -72,7 +72,7 @@ fn hint_text(hint: RecordedHint) -> Text {
 }
 
 // Returns a line for each letter that some convention has no value for.
-fn unknown_letters(conventions: [Convention], puzzle: Puzzle) -> List<Text> {
+fn unknown_letter_lines(conventions: [Convention], puzzle: Puzzle) -> List<Text> {
   var ruled_out = Map<Letter, Set<Text>>()
   for convention in conventions {
     for letter in convention.unknown_letters(puzzle) {

@@ -45,10 +45,10 @@ pub fn Rules.read(table_text: Str, declarations: Declarations) -> Rules {
     chars = row.cell("letter").char_list()
     if declarations.encodings.is_ligature(chars) {
       declarations.check_nothing_is_ignored(chars, row.line)
-      set_value(edit ligature_values, chars, value_in(row), row.line)
+      set_value(edit ligature_values, chars, read_value(row), row.line)
     } else {
       letter = declarations.countable_letter(chars, row.line)
-      set_value(edit table_values, letter, value_in(row), row.line)
+      set_value(edit table_values, letter, read_value(row), row.line)
     }
   }
 
@@ -62,7 +62,7 @@ pub fn Rules.read(table_text: Str, declarations: Declarations) -> Rules {
   }
 }
 
-fn value_in(row: sheet.Row) -> u32 { read_number(unicode.trim(row.cell("value")), row.line) }
+fn read_value(row: sheet.Row) -> u32 { read_number(unicode.trim(row.cell("value")), row.line) }
 
 fn over_table(declared: Declared, table_values: Values) -> Convention {
   claim is_as_declared(result, declared, table_values)
@@ -147,10 +147,10 @@ pub spec fn Rules.are_letters_of(self, letters: [Letter], verse: Verse) -> Bool 
 }
 
 pub spec fn Rules.counted(self, letters: [[Char]]) -> [[Char]] {
-  letters.filter(letter => @is_counted(letter)).map(letter => @counted_part(letter))
+  letters.filter(letter => @has_unignored_part(letter)).map(letter => @counted_part(letter))
 }
 
-spec fn Rules.is_counted(self, letter: [Char]) -> Bool {
+spec fn Rules.has_unignored_part(self, letter: [Char]) -> Bool {
   any char in letter { not @ignored.has(char) }
 }
 
@@ -170,7 +170,7 @@ proof fn only_ignored_are_left_out(rules: Rules, letters: [[Char]]) {
   earlier = letters[..letters.size - 1]
   only_ignored_are_left_out(rules, earlier)
   only_ignored_marks_are_left_out(rules, last)
-  if rules.is_counted(last) {
+  if rules.has_unignored_part(last) {
     prove rules.counted(letters) == rules.counted(earlier) + [rules.counted_part(last)]
   } else {
     prove rules.unignored(last).size == 0

@@ -14,7 +14,7 @@ test "only what the files name is valued, ignored or equivalent" {
   declarations =
     Declarations.read("same k q c\nignore - _\nconvention a\nconvention b\nvalue 3 q z")
   rules = Rules.read("letter,value\nk,20\nb,2\n", declarations)
-  expect rules.encodings.declared.keys() == ['q', 'c'] and rules.ignored.keys() == ['-', '_']
+  expect rules.encodings.plain_by_char.keys() == ['q', 'c'] and rules.ignored.keys() == ['-', '_']
   expect rules.table_values.keys() == [['k'], ['b']]
   expect rules.conventions.map(convention => convention.values.values()) == [[20, 2], [3, 2, 3]]
 }
@@ -73,7 +73,7 @@ test "any character that the editor hasn't declared is left to be counted" {
   rules = sample.read_rules()
   for code in 0..=0xffff {
     char = Char.of(u32(code)) else continue
-    if rules.encodings.declared.has(char) or rules.ignored.has(char) { continue }
+    if rules.encodings.plain_by_char.has(char) or rules.ignored.has(char) { continue }
     expect rules.letters([char]) == [[char]]
   }
 }

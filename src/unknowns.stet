@@ -51,5 +51,5 @@ spec fn is_in_hint(char: Char, hint: RecordedHint) -> Bool {
 }
 
 spec fn is_left_to_count(char: Char, rules: Rules) -> Bool {
-  not (is_vowel_mark(char) or rules.encodings.declared.has(char) or rules.ignored.has(char))
+  not (is_vowel_mark(char) or rules.encodings.plain_by_char.has(char) or rules.ignored.has(char))
 }
