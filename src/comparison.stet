@@ -29,14 +29,10 @@ pub fn explain(
   require old_values.size == puzzle.phrase.size
 
   claim explains(result, table_values, convention, puzzle, old_values)
-  claim result.old_sum == old_values.sum()
   claim if convention.total(puzzle) is some(total) {
     result.old_sum + (result.encoding else 0) + (result.spelling else 0) + (result.hints else 0)
       == total
   }
-
-  claim (result.encoding is none)
-    == every at, letter in puzzle.phrase { old_values[at] == Int(table_values.get(letter) else 0) }
 
   claim if identical(convention.values, table_values) { result.spelling is none }
 

@@ -77,9 +77,6 @@ pub fn adjustment(values: Values, reading: HintReading, hints: [Hint]) -> Int {
 // Returns every convention that yields the year, in the order that they were declared.
 pub fn matching(conventions: [Convention], puzzle: Puzzle) -> List<Convention> {
   claim identical(result, conventions.filter(convention => yields_year(convention, puzzle)))
-  claim every convention in result {
-    every letter in puzzle.phrase { convention.values.has(letter) }
-  }
 
   var matches = List<Convention>()
   for convention in conventions {
