@@ -57,11 +57,16 @@ fn from_row(row: sheet.Row, rules: Rules) -> Chronogram {
 }
 
 fn read_phrase(cell: Str, line: Int, rules: Rules) -> Verse {
-  claim if succeeds { result.written == cell and rules.has_letters(result) }
+  claim if succeeds {
+    result.written == cell and rules.alphabet.has_letters(result)
+  }
 
   if unpadded(cell).is_empty() { fail Mistake { line, message: "the phrase is blank" } }
   phrase = Verse.read(cell)
-  if rules.lacks_letters(phrase) { fail Mistake { line, message: "the phrase has no letters" } }
+  if rules.alphabet.lacks_letters(phrase) {
+    fail Mistake { line, message: "the phrase has no letters" }
+  }
+
   phrase
 }
 
@@ -87,10 +92,12 @@ fn read_hints(sign: Sign, cell: Str, line: Int, rules: Rules) -> List<RecordedHi
 // Digits among a hint's words are normally unknown letters. If the editor has ignored or valued
 // them, nothing would show that a number had been miscounted.
 fn read_words(hint: Str, line: Int, rules: Rules) -> Verse {
-  claim if succeeds { result.written == hint and rules.has_letters(result) }
+  claim if succeeds {
+    result.written == hint and rules.alphabet.has_letters(result)
+  }
 
   words = Verse.read(hint)
-  if rules.lacks_letters(words) {
+  if rules.alphabet.lacks_letters(words) {
     fail Mistake { line, message: "the hint \"{hint}\" has no letters, and isn't a whole number" }
   }
 
@@ -105,14 +112,14 @@ fn read_words(hint: Str, line: Int, rules: Rules) -> Verse {
 }
 
 pub fn Chronogram.puzzle(self, rules: Rules) -> Puzzle {
-  claim rules.are_letters_of(result.phrase, @phrase) and result.year == @year
+  claim rules.alphabet.are_letters_of(result.phrase, @phrase) and result.year == @year
   claim result.hints.size == @hints.size
   claim every at, hint in @hints {
     result.hints[at].sign == hint.sign and is_amount_of(result.hints[at].amount, hint.clue, rules)
   }
 
   Puzzle {
-    phrase: rules.letters(@phrase.stripped),
+    phrase: rules.alphabet.letters(@phrase.stripped),
     hints: @hints.map(hint => Hint { sign: hint.sign, amount: hint.clue.amount(rules) }),
     year: @year,
   }
@@ -123,7 +130,7 @@ fn Clue.amount(self, rules: Rules) -> Amount {
 
   match self {
     :number(number) => :number(number)
-    :words(verse) => :letters(rules.letters(verse.stripped))
+    :words(verse) => :letters(rules.alphabet.letters(verse.stripped))
   }
 }
 
@@ -148,19 +155,19 @@ spec fn are_hints_in(hints: [RecordedHint], sign: Sign, texts: [Text]) -> Bool {
 }
 
 pub spec fn has_letters_throughout(chronogram: Chronogram, rules: Rules) -> Bool {
-  rules.has_letters(chronogram.phrase) and all_words_have_letters(chronogram.hints, rules)
+  rules.alphabet.has_letters(chronogram.phrase) and all_words_have_letters(chronogram.hints, rules)
 }
 
 spec fn all_words_have_letters(hints: [RecordedHint], rules: Rules) -> Bool {
   every hint in hints {
-    if hint.clue is :words(verse) { rules.has_letters(verse) }
+    if hint.clue is :words(verse) { rules.alphabet.has_letters(verse) }
   }
 }
 
 spec fn is_amount_of(amount: Amount, clue: Clue, rules: Rules) -> Bool {
   match (clue, amount) {
     (:number(recorded), :number(counted)) => counted == recorded
-    (:words(verse), :letters(letters)) => rules.are_letters_of(letters, verse)
+    (:words(verse), :letters(letters)) => rules.alphabet.are_letters_of(letters, verse)
     else => false
   }
 }

@@ -1,12 +1,13 @@
 // Reads the editor's conventions file. README.md describes its lines.
 import unicode
+import ./alphabet { Alphabet }
 import ./counting { HintReading, Values }
-import ./encodings { Encodings, Letter }
+import ./encodings { Letter }
 import ./hints { are_alike_in_hints }
 import ./mistake { Mistake }
 import ./notation { code_points, read_chars, text_of }
 import ./numbers { read_number }
-import ./verse { Verse, is_mark }
+import ./verse { Verse }
 
 // The name of the worksheet's column for the editor's table.
 pub const table_column = "table"
@@ -21,8 +22,7 @@ pub data Declared { name: Text, variants: Values, hints: HintReading? = none }
 
 // `combinable` has the names on each `combine` line.
 pub data Declarations {
-  encodings: Encodings,
-  ignored: Set<Char>,
+  alphabet: Alphabet,
   conventions: List<Declared>,
   combinable: List<Set<Text>> = [],
 }
@@ -31,7 +31,7 @@ pub fn Declarations.read(text: Str) -> Declarations {
   claim if succeeds { have_own_names(result.conventions) }
   claim if succeeds { value_no_digit(result.conventions) }
 
-  var declarations = Declarations { encodings: Encodings.new(), ignored: Set(), conventions: [] }
+  var declarations = Declarations { alphabet: Alphabet.new(), conventions: [] }
   for index, line in split_lines(text.trim_prefix("\u{feff}")) {
     declarations.add_line(unicode.words(line.cut('#').0), index + 1)
   }
@@ -76,7 +76,7 @@ fn Declarations.add_line(edit self, words: [Str], line: Int) {
 
 fn Declarations.add_encoding(edit self, word: Str, plain_word: Str, line: Int) {
   // A later declaration would change which letters the earlier lines name.
-  if not (@ignored.is_empty() and @conventions.is_empty()) {
+  if not (@alphabet.ignored.is_empty() and @conventions.is_empty()) {
     fail Mistake { line, message: "the \"same\" lines have to come first" }
   }
 
@@ -97,7 +97,7 @@ fn Declarations.add_encoding(edit self, word: Str, plain_word: Str, line: Int) {
     }
   }
 
-  @encodings.declare(char, plain) catch conflict {
+  @alphabet.encodings.declare(char, plain) catch conflict {
     message = match conflict {
       :declared_twice(twice) => "{code_points([twice])} is already declared"
       :also_plain(both) => "{code_points([both])} can't both have a plain encoding and be in one"
@@ -117,14 +117,7 @@ fn Declarations.add_ignored(edit self, word: Str, line: Int) {
     fail Mistake { line, message: "{code_points(letter)} has a mark, so it can't be ignored" }
   }
 
-  _ = @ignored.add(letter[0])
-}
-
-// Returns the letter without its ignored marks, or none if nothing of it counts. An ignored
-// character that bears any other mark is kept, so that the mark is reported and not lost.
-pub fn without_ignored(letter: Letter, ignored: Set<Char>) -> Letter? {
-  kept = letter.filter(char => not (is_mark(char) and ignored.has(char)))
-  if kept.all(char => ignored.has(char)) { none } else { kept }
+  _ = @alphabet.ignored.add(letter[0])
 }
 
 fn Declarations.add_convention(edit self, name: Str, line: Int) {
@@ -166,7 +159,7 @@ fn Declarations.add_variants(edit self, words: [Str], value: Str, line: Int) {
 }
 
 fn Declarations.has_digit(self, chars: [Char]) -> Bool {
-  @encodings.letters(chars).any(letter => letter.any(unicode.is_digit))
+  @alphabet.encodings.letters(chars).any(letter => letter.any(unicode.is_digit))
 }
 
 fn Declarations.add_variant(edit self, chars: [Char], value: Str, line: Int) {
@@ -226,12 +219,13 @@ fn outside_convention(line: Int) -> Mistake {
 // Returns the letter that these characters encode, if it's one that may be given a value.
 pub fn Declarations.countable_letter(self, chars: [Char], line: Int) -> Letter {
   letter = @one_letter(chars, line)
-  if without_ignored(letter, @ignored) != letter { fail valued_though_ignored(chars, line) }
+  if @alphabet.without_ignored(letter) != letter { fail valued_though_ignored(chars, line) }
   letter
 }
 
 pub fn Declarations.check_nothing_is_ignored(self, chars: [Char], line: Int) {
-  if @encodings.letters(chars).any(letter => letter.any(char => @ignored.has(char))) {
+  if @alphabet.encodings.letters(chars)
+      .any(letter => letter.any(char => @alphabet.ignored.has(char))) {
     fail valued_though_ignored(chars, line)
   }
 }
@@ -245,7 +239,7 @@ fn valued_though_ignored(chars: [Char], line: Int) -> Mistake {
 
 fn Declarations.one_letter(self, chars: [Char], line: Int) -> Letter {
   check_survives_stripping(chars, line)
-  [letter] = @encodings.letters(chars)
+  [letter] = @alphabet.encodings.letters(chars)
     else fail Mistake { line, message: "\"{text_of(chars)}\" isn't one letter" }
   letter
 }

@@ -13,8 +13,8 @@ test "every kind of line is read" {
     "  hints first_letter",
   ]
   declarations = Declarations.read(lines.join("\r\n"))
-  expect declarations.encodings.letters(['آ']) == [['ا', '\u{653}']]
-  expect declarations.ignored.keys() == [' ', '،']
+  expect declarations.alphabet.encodings.letters(['آ']) == [['ا', '\u{653}']]
+  expect declarations.alphabet.ignored.keys() == [' ', '،']
 
   [plain, long] = declarations.conventions else panic("two were declared")
   expect plain == Declared { name: "plain", variants: Map() }

@@ -1,6 +1,7 @@
 // Proves that how a chronogram's phrase and hints are encoded can't change its totals or matches.
 part of chronograms
 
+import ./alphabet { Alphabet }
 import ./combinations { Members, is_tried, yields_together }
 import ./counting { Convention, matching }
 import ./encodings { plain_is_unchanged }
@@ -9,29 +10,29 @@ import ./verse { without_vowel_marks }
 // Writing a declared character for its plain encoding, anywhere, leaves the plain form as it was.
 // So does doing that any number of times.
 pub proof fn equivalents_have_one_plain_form(
-  rules: Rules,
+  alphabet: Alphabet,
   one: Verse,
   other: Verse,
   before: [Char],
   char: Char,
   after: [Char],
 ) {
-  require rules.encodings.plain_by_char.has(char)
+  require alphabet.encodings.plain_by_char.has(char)
   require one.written.char_list() == before + [char] + after
-  require other.written.char_list() == before + rules.encodings.plain_by_char[char] + after
+  require other.written.char_list() == before + alphabet.encodings.plain_by_char[char] + after
 
-  claim rules.plain_form(one) == rules.plain_form(other)
+  claim alphabet.plain_form(one) == alphabet.plain_form(other)
 
-  plain = rules.encodings.plain_by_char[char]
+  plain = alphabet.encodings.plain_by_char[char]
   prove without_vowel_marks(plain) == plain
   prove without_vowel_marks([char]) == [char]
-  plain_is_unchanged(rules.encodings, plain)
+  plain_is_unchanged(alphabet.encodings, plain)
 }
 
-pub proof fn equivalents_lack_letters_alike(rules: Rules, one: Verse, other: Verse) {
-  require rules.plain_form(one) == rules.plain_form(other)
+pub proof fn equivalents_lack_letters_alike(alphabet: Alphabet, one: Verse, other: Verse) {
+  require alphabet.plain_form(one) == alphabet.plain_form(other)
 
-  claim rules.lacks_letters(one) == rules.lacks_letters(other)
+  claim alphabet.lacks_letters(one) == alphabet.lacks_letters(other)
 }
 
 pub proof fn equivalents_count_the_same(rules: Rules, one: Chronogram, other: Chronogram) {
@@ -55,7 +56,7 @@ pub proof fn equivalents_count_the_same(rules: Rules, one: Chronogram, other: Ch
 }
 
 spec fn have_one_plain_form(rules: Rules, one: Chronogram, other: Chronogram) -> Bool {
-  rules.plain_form(one.phrase) == rules.plain_form(other.phrase)
+  rules.alphabet.plain_form(one.phrase) == rules.alphabet.plain_form(other.phrase)
     and one.year == other.year
     and one.hints.size == other.hints.size
     and every at, hint in one.hints { are_one_hint(rules, hint, other.hints[at]) }
@@ -64,7 +65,7 @@ spec fn have_one_plain_form(rules: Rules, one: Chronogram, other: Chronogram) ->
 spec fn are_one_hint(rules: Rules, one: RecordedHint, other: RecordedHint) -> Bool {
   one.sign == other.sign and match (one.clue, other.clue) {
     (:number(a), :number(b)) => a == b
-    (:words(a), :words(b)) => rules.plain_form(a) == rules.plain_form(b)
+    (:words(a), :words(b)) => rules.alphabet.plain_form(a) == rules.alphabet.plain_form(b)
     else => false
   }
 }

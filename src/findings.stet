@@ -66,7 +66,7 @@ pub fn Finding.of(chronogram: Chronogram, rules: Rules, old_table: OldTable) -> 
   claim last OldTable.totals returned answer and answer == result.old_values
 
   puzzle = chronogram.puzzle(rules)
-  written = rules.as_written(chronogram.phrase.stripped)
+  written = rules.alphabet.as_written(chronogram.phrase.stripped)
   old_values = old_table.totals(written.map(letter => text_of(letter.chars)))
   tried = combinations.to_try(rules, puzzle)
   combined = combinations.matching(rules, tried, puzzle)

@@ -14,27 +14,10 @@ test "only what the files name is valued, ignored or equivalent" {
   declarations =
     Declarations.read("same k q c\nignore - _\nconvention a\nconvention b\nvalue 3 q z")
   rules = Rules.read("letter,value\nk,20\nb,2\n", declarations)
-  expect rules.encodings.plain_by_char.keys() == ['q', 'c'] and rules.ignored.keys() == ['-', '_']
+  expect rules.alphabet.encodings.plain_by_char.keys() == ['q', 'c']
+    and rules.alphabet.ignored.keys() == ['-', '_']
   expect rules.table_values.keys() == [['k'], ['b']]
   expect rules.conventions.map(convention => convention.values.values()) == [[20, 2], [3, 2, 3]]
-}
-
-test "ignored characters aren't letters" {
-  text: List<Char> = ['\u{643}', ' ', '\u{640}', 'x']
-  expect sample.read_rules().letters(text) == [['ک'], ['x']]
-  expect sample.read_rules().as_written(text).map(letter => letter.chars) == [['\u{643}'], ['x']]
-}
-
-test "an ignored mark leaves its letter to be counted" {
-  pen_name: Char = '\u{614}'
-  text: List<Char> = [pen_name, 'ب', pen_name, ' ', pen_name, 'ا', pen_name, '\u{653}']
-  expect sample.read_rules().letters(text) == [['ب'], ['ا', '\u{653}']]
-  expect sample.read_rules().as_written(text).map(letter => letter.chars)
-    == [['ب', pen_name], ['ا', pen_name, '\u{653}']]
-}
-
-test "a hamza on an ignored kashida isn't ignored with it" {
-  expect sample.read_rules().letters(['\u{640}', '\u{654}']) == [['\u{640}', '\u{654}']]
 }
 
 test "a table may list equivalent encodings only with the same value" {
@@ -69,15 +52,6 @@ test "a row has to have one countable letter and a number" {
   }
 }
 
-test "any character that the editor hasn't declared is left to be counted" {
-  rules = sample.read_rules()
-  for code in 0..=0xffff {
-    char = Char.of(u32(code)) else continue
-    if rules.encodings.plain_by_char.has(char) or rules.ignored.has(char) { continue }
-    expect rules.letters([char]) == [[char]]
-  }
-}
-
 test "the table has the value of each of its rows" (values: List<u32>) {
   var text = "letter,value\n", expected = Values()
   for at, value in values {
@@ -107,7 +81,7 @@ table Word       | typed: Str      | worth: Int {
 test "the sample gives a word with a ligature its true total, or none" {
   word = each(Word.all)
   rules = sample.read_rules()
-  phrase = rules.letters(word.typed.char_list())
+  phrase = rules.alphabet.letters(word.typed.char_list())
   if rules.conventions[0].total(Puzzle { phrase, hints: [], year: 1 }) is some(total) {
     expect total == word.worth
   }

@@ -33,11 +33,11 @@ pub proof fn an_unknown_character_is_found(
 
 proof fn is_in_a_letter(rules: Rules, verse: Verse, letters: [Letter], char: Char) {
   require verse.written.char_list().has(char), is_left_to_count(char, rules)
-  require rules.are_letters_of(letters, verse)
+  require rules.alphabet.are_letters_of(letters, verse)
 
   claim any letter in letters { letter.has(char) }
 
-  prove rules.plain_form(verse).has(char)
+  prove rules.alphabet.plain_form(verse).has(char)
   prove letters.flat_map(letter => letter).has(char)
 }
 
@@ -51,5 +51,7 @@ spec fn is_in_hint(char: Char, hint: RecordedHint) -> Bool {
 }
 
 spec fn is_left_to_count(char: Char, rules: Rules) -> Bool {
-  not (is_vowel_mark(char) or rules.encodings.plain_by_char.has(char) or rules.ignored.has(char))
+  not (is_vowel_mark(char)
+    or rules.alphabet.encodings.plain_by_char.has(char)
+    or rules.alphabet.ignored.has(char))
 }

@@ -61,7 +61,7 @@ fn phrase_rows(
   columns: [Convention],
   finding: Finding,
 ) -> List<Row> {
-  written = rules.as_written(chronogram.phrase.stripped)
+  written = rules.alphabet.as_written(chronogram.phrase.stripped)
   var rows = List<Row>()
   for at, letter in finding.puzzle.phrase {
     old_value = finding.old_values[at]
@@ -94,8 +94,8 @@ fn hint_rows(hint: RecordedHint, rules: Rules, columns: [Convention]) -> List<Ro
 }
 
 fn word_rows(sign: Sign, words: [Char], rules: Rules, columns: [Convention]) -> List<Row> {
-  letters = rules.letters(words)
-  written = rules.as_written(words)
+  letters = rules.alphabet.letters(words)
+  written = rules.alphabet.as_written(words)
   var rows = List<Row>()
   for at, letter in letters {
     place: Place = if at == 0 { :hint_start } else { :rest_of_hint }
