@@ -2,12 +2,11 @@
 import unicode
 import ./alphabet { Alphabet }
 import ./counting { HintReading, Values }
-import ./encodings { Letter }
 import ./hints { are_alike_in_hints }
+import ./letter_checks { check_survives_stripping, countable_letter, one_letter, set_value }
 import ./mistake { Mistake }
-import ./notation { code_points, read_chars, text_of }
+import ./notation { code_points, read_chars }
 import ./numbers { read_number }
-import ./verse { Verse }
 
 // The name of the worksheet's column for the editor's table.
 pub const table_column = "table"
@@ -112,7 +111,7 @@ fn Declarations.add_ignored(edit self, word: Str, line: Int) {
     fail Mistake { line, message: "the \"ignore\" lines have to come before the conventions" }
   }
 
-  letter = @one_letter(read_chars(word, line), line)
+  letter = one_letter(@alphabet, read_chars(word, line), line)
   if letter.size > 1 {
     fail Mistake { line, message: "{code_points(letter)} has a mark, so it can't be ignored" }
   }
@@ -167,7 +166,7 @@ fn Declarations.add_variant(edit self, chars: [Char], value: Str, line: Int) {
     value_no_digit(@conventions)
   }
 
-  letter = @countable_letter(chars, line)
+  letter = countable_letter(@alphabet, chars, line)
   edit convention = @conventions.last() else fail outside_convention(line)
   set_value(edit convention.variants, letter, read_number(value, line), line)
 }
@@ -214,55 +213,6 @@ fn Declarations.add_combinable(edit self, names: [Str], line: Int) {
 
 fn outside_convention(line: Int) -> Mistake {
   Mistake { line, message: "this has to come after a \"convention\" line" }
-}
-
-// Returns the letter that these characters encode, if it's one that may be given a value.
-pub fn Declarations.countable_letter(self, chars: [Char], line: Int) -> Letter {
-  letter = @one_letter(chars, line)
-  if @alphabet.without_ignored(letter) != letter { fail valued_though_ignored(chars, line) }
-  letter
-}
-
-pub fn Declarations.check_nothing_is_ignored(self, chars: [Char], line: Int) {
-  if @alphabet.encodings.letters(chars)
-      .any(letter => letter.any(char => @alphabet.ignored.has(char))) {
-    fail valued_though_ignored(chars, line)
-  }
-}
-
-fn valued_though_ignored(chars: [Char], line: Int) -> Mistake {
-  Mistake {
-    line,
-    message: "{code_points(chars)} is ignored, in whole or in part, so it can't have a value",
-  }
-}
-
-fn Declarations.one_letter(self, chars: [Char], line: Int) -> Letter {
-  check_survives_stripping(chars, line)
-  [letter] = @alphabet.encodings.letters(chars)
-    else fail Mistake { line, message: "\"{text_of(chars)}\" isn't one letter" }
-  letter
-}
-
-// A line about a vowel mark would silently never apply.
-fn check_survives_stripping(chars: [Char], line: Int) {
-  if Verse.read(text_of(chars)).stripped != chars {
-    fail Mistake { line, message: "{code_points(chars)} has a vowel mark, and those are stripped" }
-  }
-}
-
-pub fn set_value(edit values: Values, letter: Letter, value: u32, line: Int) {
-  claim if succeeds { values.get(letter) == value }
-  claim every earlier, its_value in old values { values.get(earlier) == its_value }
-
-  if values.get(letter) is some(earlier) and earlier != value {
-    fail Mistake {
-      line,
-      message: "{code_points(letter)}, in this encoding or another, is already worth {earlier}",
-    }
-  }
-
-  values[letter] = value
 }
 
 // ## What the claims mean

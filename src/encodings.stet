@@ -40,7 +40,7 @@ pub fn Encodings.declare(edit self, char: Char, plain: [Char]) {
   @plain_by_char[char] = plain
 }
 
-fn Encodings.plain(self, char: Char) -> List<Char> { @plain_by_char.get(char) else [char] }
+pub fn Encodings.plain(self, char: Char) -> List<Char> { @plain_by_char.get(char) else [char] }
 
 pub fn Encodings.letters(self, text: [Char]) -> List<Letter> {
   claim result == letters_in(@plain_text(text))
@@ -48,10 +48,8 @@ pub fn Encodings.letters(self, text: [Char]) -> List<Letter> {
   split_letters(text.flat_map(char => @plain(char)))
 }
 
-// Returns true for one character that's declared to stand for several letters.
-pub fn Encodings.is_ligature(self, text: [Char]) -> Bool {
-  text.size == 1 and @letters(text).size > 1
-}
+// Returns true for a character that's declared to stand for several letters.
+pub fn Encodings.is_ligature(self, char: Char) -> Bool { @letters([char]).size > 1 }
 
 // A mark belongs to the letter before it. So alif with madd is never counted as a bare alif.
 fn split_letters(text: [Char]) -> List<Letter> {

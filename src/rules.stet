@@ -2,10 +2,9 @@
 import unicode
 import ./alphabet { Alphabet }
 import ./counting { Convention, Values }
-import ./declarations { Declarations, Declared, set_value }
+import ./declarations { Declarations, Declared }
 import ./encodings { Letter }
-import ./numbers { read_number }
-import ./sheet
+import ./letter_table
 
 // `declared` has each convention's own lines, which are what a combination is made of.
 pub data Rules {
@@ -16,7 +15,6 @@ pub data Rules {
   combinable: List<Set<Text>>,
 }
 
-// `table_text` is the same file that the old module reads.
 pub fn Rules.read(table_text: Str, declarations: Declarations) -> Rules {
   claim if succeeds { identical(result.alphabet, declarations.alphabet) }
 
@@ -35,19 +33,7 @@ pub fn Rules.read(table_text: Str, declarations: Declarations) -> Rules {
       and result.are_as_declared()
   }
 
-  // A ligature's row counts for the old site alone, so its value is kept only to find a second one.
-  var table_values = Values(), ligature_values = Values()
-  for row in sheet.read(table_text, ["letter", "value"]) {
-    chars = row.cell("letter").char_list()
-    if declarations.alphabet.encodings.is_ligature(chars) {
-      declarations.check_nothing_is_ignored(chars, row.line)
-      set_value(edit ligature_values, chars, read_value(row), row.line)
-    } else {
-      letter = declarations.countable_letter(chars, row.line)
-      set_value(edit table_values, letter, read_value(row), row.line)
-    }
-  }
-
+  table_values = letter_table.read(table_text, declarations.alphabet)
   Rules {
     alphabet: declarations.alphabet,
     table_values,
@@ -56,8 +42,6 @@ pub fn Rules.read(table_text: Str, declarations: Declarations) -> Rules {
     combinable: declarations.combinable,
   }
 }
-
-fn read_value(row: sheet.Row) -> u32 { read_number(unicode.trim(row.cell("value")), row.line) }
 
 fn over_table(declared: Declared, table_values: Values) -> Convention {
   claim is_as_declared(result, declared, table_values)

@@ -1,6 +1,4 @@
 import ./counting { Puzzle }
-import ./helpers { refusal }
-import ./mistake { Mistake }
 import ./sample
 
 test "a convention changes only the letters that it names" {
@@ -20,47 +18,10 @@ test "only what the files name is valued, ignored or equivalent" {
   expect rules.conventions.map(convention => convention.values.values()) == [[20, 2], [3, 2, 3]]
 }
 
-test "a table may list equivalent encodings only with the same value" {
-  declarations = Declarations.read("same k q\nconvention a")
-  expect Rules.read("letter,value\nk,20\nq, 20\n", declarations).table_values.size == 1
-  expect Rules.read("letter,value\nk,20\nq,30\n", declarations) fails Mistake { line: 3, .. }
-}
-
 test "a ligature's row gives no letter a value" {
   declarations = Declarations.read("same la L M\nconvention a")
   rules = Rules.read("letter,value\nl,30\nL,31\nL,31\nM,5\n", declarations)
   expect rules.table_values.keys() == [['l']] and rules.conventions[0].values.values() == [30]
-}
-
-test "a ligature's row is refused if it's spelled out, has a second value or has an ignored part" {
-  declarations = Declarations.read("same la L\nsame l-a M\nignore -\nconvention a")
-  (row, message) = each(
-    ("la,31", `"la" isn't one letter`),
-    ("LL,62", `"LL" isn't one letter`),
-    ("L,30", "U+004C, in this encoding or another, is already worth 31"),
-    ("L,x", `"x" isn't a whole number`),
-    ("M,31", "U+004D is ignored, in whole or in part, so it can't have a value"),
-  )
-  expect refusal(() => Rules.read("letter,value\nL,31\n{row}\n", declarations)) == "3: {message}"
-}
-
-test "a row has to have one countable letter and a number" {
-  row = each(",1", "ab,1", "a,", "a,-1", "\u{670},1", " ,1")
-  expect Rules.read("letter,value\n{row}\n", Declarations.read(sample.conventions)) fails Mistake {
-    line: 2,
-    ..,
-  }
-}
-
-test "the table has the value of each of its rows" (values: List<u32>) {
-  var text = "letter,value\n", expected = Values()
-  for at, value in values {
-    letter = Char.of(u32(0x4e00 + at)) else panic("there are thousands of ideographs")
-    text.add("{letter},{value}\n")
-    expected[[letter]] = value
-  }
-
-  expect Rules.read(text, Declarations.read("convention a")).table_values == expected
 }
 
 // Words with ligatures, in each way that they're typed, and what the poet's letters are worth.
