@@ -52,7 +52,7 @@ pub fn Term.cell_under(self, convention: Convention) -> Cell {
     :letter(letter) => convention.values.get(letter)
   }
 
-  @cell(value, convention.hints)
+  @cell(value, convention.reading())
 }
 
 // ## What the claims mean
@@ -107,7 +107,8 @@ proof fn hints_add_up(convention: Convention, hints: [Hint]) {
   spec column = column_of(convention, hints.flat_map(hint => terms_in_hint(hint)))
   claim is_known(column) == every hint in hints { knows_hint(convention, hint) }
   claim if is_known(column) {
-    sum_of(column) == hints.sum(hint => exact_adjustment(convention.values, convention.hints, hint))
+    sum_of(column)
+      == hints.sum(hint => exact_adjustment(convention.values, convention.reading(), hint))
   }
 
   last = hints.last() else return
@@ -127,7 +128,7 @@ proof fn hint_adds_up(convention: Convention, hint: Hint) {
   spec column = column_of(convention, terms_in_hint(hint))
   claim is_known(column) == knows_hint(convention, hint)
   claim if is_known(column) {
-    sum_of(column) == exact_adjustment(convention.values, convention.hints, hint)
+    sum_of(column) == exact_adjustment(convention.values, convention.reading(), hint)
   }
 
   :letters(letters) = hint.amount else return
@@ -144,7 +145,7 @@ proof fn hint_adds_up(convention: Convention, hint: Hint) {
 
 proof fn letters_add_up(convention: Convention, letters: [Letter], place: Place, sign: Sign) {
   spec column = column_of(convention, terms_at(letters, place, sign))
-  spec sum = if is_counted(place, convention.hints) {
+  spec sum = if is_counted(place, convention.reading()) {
     exact_sum(convention.values, letters)
   } else {
     0

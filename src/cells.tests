@@ -1,9 +1,9 @@
-import ./counting { Values }
+import ./counting { Definition, Values, over_table }
 
 fn reading_hints(hints: HintReading) -> Convention {
   var values = Values()
   values[['b']] = 2
-  Convention { name: "", values, hints }
+  over_table(Definition { name: "", hints }, values)
 }
 
 test "a reading counts a letter by its place" {

@@ -2,8 +2,8 @@
 part mixing
 
 import ./cells { Cell, Term, is_counted, terms_of }
-import ./counting { Convention, HintReading, Puzzle, yields_year }
-import ./declarations { Declared, joiner }
+import ./counting { Convention, Definition, HintReading, Puzzle, Values, over_table, yields_year }
+import ./declarations { joiner }
 import ./encodings { Letter }
 import ./rules { Rules }
 
@@ -41,11 +41,12 @@ fn touching(rules: Rules, terms: [Term]) -> List<Size> {
   claim is_rising(result)
   claim every member: Size {
     result.has(member)
-      == (member < rules.declared.size and any term in terms { could_change(rules, member, term) })
+      == (member < rules.conventions.size
+        and any term in terms { could_change(rules, member, term) })
   }
 
   var members = List<Size>()
-  for member in 0..rules.declared.size {
+  for member in 0..rules.conventions.size {
     if terms.any(term => touches(rules, member, term)) { members.push(member) }
   }
 
@@ -71,7 +72,7 @@ fn allowed_among(rules: Rules, conventions: [Size]) -> List<Members> {
           and any earlier in rules.combinable[..line] { are_named(rules, members, earlier) })
     }
 
-    named = conventions.filter(member => names.has(rules.declared[member].name))
+    named = conventions.filter(member => names.has(rules.conventions[member].name()))
     spec before = allowed
     choices = subsets(named)
     for at, members in choices {
@@ -132,20 +133,23 @@ pub fn matching(rules: Rules, combinations: [Members], puzzle: Puzzle) -> List<C
 pub fn combine(rules: Rules, members: [Size]) -> Convention {
   claim is_combined(result, rules, members)
 
-  var values = copy rules.table_values
+  var variants = Values()
   for member in members {
-    for letter, value in rules.declared[member].variants { values[letter] = value }
+    for letter, value in rules.conventions[member].definition.variants { variants[letter] = value }
   }
 
-  name = members.map(member => rules.declared[member].name).join(joiner)
-  Convention { name, values, hints: combined_reading(rules, members) }
+  name = members.map(member => rules.conventions[member].name()).join(joiner)
+  over_table(
+    Definition { name, variants, hints: combined_reading(rules, members) },
+    rules.table_values,
+  )
 }
 
 fn combined_reading(rules: Rules, members: [Size]) -> HintReading {
   claim result == joint_reading(rules, members)
 
   for member in reverse members {
-    if rules.declared[member].hints is some(reading) { return reading }
+    if rules.conventions[member].definition.hints is some(reading) { return reading }
   }
 
   :whole
@@ -155,12 +159,13 @@ fn has_clash(rules: Rules, members: [Size]) -> Bool {
   claim result == not agree(rules, members)
 
   members.any(one => {
-    members.any(other => one < other and clash(rules.declared[one], rules.declared[other]))
+    definition = rules.conventions[one].definition
+    members.any(other => one < other and clash(definition, rules.conventions[other].definition))
   })
 }
 
 // Only written lines clash, so this doesn't look at the table or at the default for hints.
-fn clash(one: Declared, other: Declared) -> Bool {
+fn clash(one: Definition, other: Definition) -> Bool {
   if one.hints is some(reading) and other.hints is some(others) and reading != others {
     return true
   }
@@ -174,10 +179,10 @@ fn clash(one: Declared, other: Declared) -> Bool {
 fn touches(rules: Rules, member: Size, term: Term) -> Bool {
   claim result == could_change(rules, member, term)
 
-  declared = rules.declared[member]
-  if declared.hints is some(reading) and not is_counted(term.place, reading) { return true }
+  definition = rules.conventions[member].definition
+  if definition.hints is some(reading) and not is_counted(term.place, reading) { return true }
   term.item is :letter(letter)
-    and declared.variants.get(letter) is some(value)
+    and definition.variants.get(letter) is some(value)
     and rules.table_values.get(letter) != value
 }
 
@@ -222,7 +227,7 @@ fn combined_value(rules: Rules, members: [Size], letter: Letter) -> u32? {
   for at, member in reverse members {
     invariant joint_value(rules, members, letter) == joint_value(rules, members[..at], letter)
 
-    if rules.declared[member].variants.get(letter) is some(value) { return value }
+    if rules.conventions[member].definition.variants.get(letter) is some(value) { return value }
   }
 
   rules.table_values.get(letter)

@@ -38,7 +38,7 @@ test "members that say the same don't clash" {
 fn names_tried(lines: Str, row: Str) -> List<Text> {
   rules = rules_of(lines)
   puzzle = chronograms.read("title,phrase,year,add,subtract\nA,{row}", rules)[0].puzzle(rules)
-  to_try(rules, puzzle).map(members => combine(rules, members).name)
+  to_try(rules, puzzle).map(members => combine(rules, members).definition.name)
 }
 
 const four =

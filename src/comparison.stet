@@ -38,12 +38,12 @@ pub fn explain(
 
   old_sum = old_values.sum()
   phrase_by_table = sum_known(table_values, puzzle.phrase)
-  hints_by_table = adjustment(table_values, convention.hints, puzzle.hints)
+  hints_by_table = adjustment(table_values, convention.reading(), puzzle.hints)
   has_accident = any at in 0..old_values.size {
     is_encoding_accident(table_values, puzzle.phrase[at], old_values[at])
   }
 
-  has_hints = not puzzle.hints.is_empty() and convention.hints != :ignored
+  has_hints = not puzzle.hints.is_empty() and convention.reading() != :ignored
   Explanation {
     old_sum,
     encoding: if has_accident { phrase_by_table - old_sum } else { none },
@@ -58,9 +58,9 @@ fn spelling_effect(table_values: Values, convention: Convention, puzzle: Puzzle)
 
   effect = sum_known(convention.values, puzzle.phrase)
     - sum_known(table_values, puzzle.phrase)
-    + adjustment(convention.values, convention.hints, puzzle.hints)
-    - adjustment(table_values, convention.hints, puzzle.hints)
-  has_variant = counted_letters(puzzle, convention.hints)
+    + adjustment(convention.values, convention.reading(), puzzle.hints)
+    - adjustment(table_values, convention.reading(), puzzle.hints)
+  has_variant = counted_letters(puzzle, convention.reading())
     .any(letter => is_variant(table_values, convention, letter))
   prove if not has_variant { effect == 0 } by {
     only_variants_change_the_total(table_values, convention, puzzle)
@@ -95,7 +95,7 @@ pub spec fn explains(
   explanation.old_sum == old_values.sum()
     and is_encoding_effect(explanation.encoding, table_values, puzzle.phrase, old_values)
     and is_spelling_effect(explanation.spelling, table_values, convention, puzzle)
-    and is_hints_effect(explanation.hints, table_values, convention.hints, puzzle)
+    and is_hints_effect(explanation.hints, table_values, convention.reading(), puzzle)
 }
 
 spec fn is_encoding_effect(
@@ -116,8 +116,8 @@ spec fn is_spelling_effect(
   convention: Convention,
   puzzle: Puzzle,
 ) -> Bool {
-  by_convention = total_by(convention.values, convention.hints, puzzle)
-  by_table = total_by(table_values, convention.hints, puzzle)
+  by_convention = total_by(convention.values, convention.reading(), puzzle)
+  by_table = total_by(table_values, convention.reading(), puzzle)
   (effect is not none) == counts_variant(table_values, convention, puzzle)
     and (effect else 0) == by_convention - by_table
 }
@@ -139,7 +139,7 @@ spec fn total_by(values: Values, reading: HintReading, puzzle: Puzzle) -> Int {
 
 spec fn counts_variant(table_values: Values, convention: Convention, puzzle: Puzzle) -> Bool {
   differ_on(table_values, convention, puzzle.phrase) or any hint in puzzle.hints {
-    differ_on(table_values, convention, counted_in(hint, convention.hints))
+    differ_on(table_values, convention, counted_in(hint, convention.reading()))
   }
 }
 
@@ -162,12 +162,12 @@ proof fn only_variants_change_the_total(
 ) {
   require not counts_variant(table_values, convention, puzzle)
 
-  claim total_by(convention.values, convention.hints, puzzle)
-    == total_by(table_values, convention.hints, puzzle)
+  claim total_by(convention.values, convention.reading(), puzzle)
+    == total_by(table_values, convention.reading(), puzzle)
 
   prove every hint in puzzle.hints {
-    exact_adjustment(convention.values, convention.hints, hint)
-      == exact_adjustment(table_values, convention.hints, hint)
+    exact_adjustment(convention.values, convention.reading(), hint)
+      == exact_adjustment(table_values, convention.reading(), hint)
   }
 }
 

@@ -1,4 +1,4 @@
-import ./counting { Hint }
+import ./counting { Definition, over_table }
 
 fn values_of(a: u32, b: u32) -> Values {
   var values = Values()
@@ -18,7 +18,7 @@ fn explained(convention: Convention, old_values: [Size], hints: [Hint] = []) -> 
 }
 
 fn counting_as(a: u32, b: u32, hints: HintReading = :whole) -> Convention {
-  Convention { name: "", values: values_of(a, b), hints }
+  over_table(Definition { name: "", hints }, values_of(a, b))
 }
 
 test "nothing needs explaining where the old site was right" {

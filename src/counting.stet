@@ -6,8 +6,13 @@ pub type Values = Map<Letter, u32>
 // How much of a hint counts. With first_letter, a hint that's a number still counts in full.
 pub type HintReading = whole | first_letter | ignored
 
-// `values` is the editor's table, with this convention's values for the variant letters.
-pub data Convention { name: Text, values: Values, hints: HintReading = :whole }
+// A convention's own lines, which say how it differs from the table. A combination has all the
+// lines of its members.
+pub data Definition { name: Text, variants: Values = Map(), hints: HintReading? = none }
+
+// `values` is the editor's table, with the definition's variants laid over it. It's frozen so that
+// each match and each worksheet can share it.
+pub data Convention { definition: Definition, values: Frozen<Values> }
 
 pub table Sign | factor: Int {
   add          | 1
@@ -19,6 +24,18 @@ pub data Hint { sign: Sign, amount: Amount }
 
 // All of a chronogram that counting may see.
 pub data Puzzle { phrase: List<Letter>, hints: List<Hint>, year: u32 }
+
+pub fn over_table(take definition: Definition, table_values: Values) -> Convention {
+  claim identical(result.definition, definition) and result.is_over(table_values)
+
+  var values = copy table_values
+  for letter, value in definition.variants { values[letter] = value }
+  Convention { definition, values: Frozen.of(values) }
+}
+
+pub fn Convention.name(self) -> Str { @definition.name }
+
+pub fn Convention.reading(self) -> HintReading { @definition.hints else :whole }
 
 // Returns how many of a hint's letters count, from its start.
 pub fn HintReading.letters_counted(self, size: Size) -> Size {
@@ -47,7 +64,7 @@ pub fn Convention.total(self, puzzle: Puzzle) -> Int? {
   claim if result is some(total) { total == exact_total(self, puzzle) }
 
   if not @unknown_letters(puzzle).is_empty() { return none }
-  sum_known(@values, puzzle.phrase) + adjustment(@values, @hints, puzzle.hints)
+  sum_known(@values, puzzle.phrase) + adjustment(@values, @reading(), puzzle.hints)
 }
 
 // Adds up the letters that have a value. Only `Convention.total` can decide a match.
@@ -88,6 +105,15 @@ pub fn matching(conventions: [Convention], puzzle: Puzzle) -> List<Convention> {
 
 // ## What the claims mean
 
+// The convention counts by its own lines, and otherwise by the table.
+pub spec fn Convention.is_over(self, table_values: Values) -> Bool {
+  @name() == @definition.name
+    and @reading() == (@definition.hints else :whole)
+    and every letter: Letter {
+      @values.get(letter) == (@definition.variants.get(letter) else table_values.get(letter))
+    }
+}
+
 pub spec fn yields_year(convention: Convention, puzzle: Puzzle) -> Bool {
   knows_every_letter(convention.values, puzzle) and exact_total(convention, puzzle) == puzzle.year
 }
@@ -102,7 +128,7 @@ spec fn knows_every_letter(values: Values, puzzle: Puzzle) -> Bool {
 
 spec fn exact_total(convention: Convention, puzzle: Puzzle) -> Int {
   exact_sum(convention.values, puzzle.phrase)
-    + puzzle.hints.sum(hint => exact_adjustment(convention.values, convention.hints, hint))
+    + puzzle.hints.sum(hint => exact_adjustment(convention.values, convention.reading(), hint))
 }
 
 pub spec fn exact_sum(values: Values, letters: [Letter]) -> Int {

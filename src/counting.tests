@@ -6,14 +6,14 @@ fn with_madd_as(name: Str, madd: u32, hints: HintReading = :whole) -> Convention
   values[['ب']] = 2
   values[['ج']] = 3
   values[['آ']] = madd
-  Convention { name, values, hints }
+  over_table(Definition { name, hints }, values)
 }
 
 fn hinted(sign: Sign, text: Str) -> Hint { Hint { sign, amount: :letters(letters_of(text)) } }
 
 fn names_matching(conventions: [Convention], phrase: Str, year: u32) -> List<Text> {
   puzzle = Puzzle { phrase: letters_of(phrase), hints: [], year }
-  matching(conventions, puzzle).map(convention => convention.name)
+  matching(conventions, puzzle).map(convention => copy convention.name())
 }
 
 test "every convention that yields the year is listed, in order" {

@@ -1,7 +1,7 @@
 // Reads the editor's conventions file. README.md describes its lines.
 import unicode
 import ./alphabet { Alphabet }
-import ./counting { HintReading, Values }
+import ./counting { Definition, HintReading }
 import ./hints { are_alike_in_hints }
 import ./letter_checks { check_survives_stripping, countable_letter, one_letter, set_value }
 import ./mistake { Mistake }
@@ -16,13 +16,10 @@ pub const joiner = "+"
 
 const max_combined = 12
 
-// A convention as it's declared, which is by how it differs from the table.
-pub data Declared { name: Text, variants: Values, hints: HintReading? = none }
-
 // `combinable` has the names on each `combine` line.
 pub data Declarations {
   alphabet: Alphabet,
-  conventions: List<Declared>,
+  conventions: List<Definition>,
   combinable: List<Set<Text>> = [],
 }
 
@@ -128,7 +125,7 @@ fn Declarations.add_convention(edit self, name: Str, line: Int) {
     fail Mistake { line, message: "there's already a convention named {name}" }
   }
 
-  @conventions.push(Declared { name, variants: Map() })
+  @conventions.push(Definition { name })
 }
 
 fn Declarations.add_variants(edit self, words: [Str], value: Str, line: Int) {
@@ -218,7 +215,7 @@ fn outside_convention(line: Int) -> Mistake {
 // ## What the claims mean
 
 // No convention shares its name with another, or with the table's column.
-spec fn have_own_names(conventions: [Declared]) -> Bool {
+spec fn have_own_names(conventions: [Definition]) -> Bool {
   every at, convention in conventions {
     convention.name != table_column
       and every earlier in 0..at { conventions[earlier].name != convention.name }
@@ -226,7 +223,7 @@ spec fn have_own_names(conventions: [Declared]) -> Bool {
 }
 
 // No number on a convention's lines has been taken for a letter, in any encoding.
-spec fn value_no_digit(conventions: [Declared]) -> Bool {
+spec fn value_no_digit(conventions: [Definition]) -> Bool {
   every convention in conventions {
     every letter, _ in convention.variants { not letter.any(unicode.is_digit) }
   }

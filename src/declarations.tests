@@ -1,3 +1,4 @@
+import ./counting { Values }
 import ./helpers { file_of, refusal }
 
 fn verdict_on(lines: Str) -> Text { refusal(() => Declarations.read(file_of(lines))) }
@@ -17,7 +18,7 @@ test "every kind of line is read" {
   expect declarations.alphabet.ignored.keys() == [' ', '،']
 
   [plain, long] = declarations.conventions else panic("two were declared")
-  expect plain == Declared { name: "plain", variants: Map() }
+  expect plain == Definition { name: "plain" }
   expect long.variants.keys() == [['ا', '\u{653}'], ['ء']] and long.variants.values() == [2, 2]
   expect long.hints == :first_letter
 }
@@ -144,7 +145,7 @@ test "every line is read and numbered, however the lines end" (first: Break, res
 
 test "each convention is read as it's declared" (ways: List<(u32, HintReading)>, letters: u8) {
   var text = "convention first\n"
-  var expected: List<Declared> = [Declared { name: "first", variants: Map() }]
+  var expected: List<Definition> = [Definition { name: "first" }]
   for at, (value, hints) in ways {
     var variants = Values()
     text.add("convention c{at}\nhints {hints.name}\nvalue {value}")
@@ -154,7 +155,7 @@ test "each convention is read as it's declared" (ways: List<(u32, HintReading)>,
     }
 
     text.add("\n")
-    expected.push(Declared { name: "c{at}", variants, hints })
+    expected.push(Definition { name: "c{at}", variants, hints })
   }
 
   expect Declarations.read(text).conventions == expected

@@ -21,7 +21,7 @@ pub fn Finding.of(chronogram: Chronogram, rules: Rules, old_table: OldTable) -> 
   claim result.puzzle == chronogram.puzzle(rules)
   claim result.matches.map(found => found.name)
     == (matching(rules.conventions, chronogram.puzzle(rules)) + result.combined).map(
-      convention => convention.name
+      convention => convention.name()
     )
 
   claim every at, convention in matching(rules.conventions, result.puzzle) + result.combined {
@@ -71,7 +71,7 @@ pub fn Finding.of(chronogram: Chronogram, rules: Rules, old_table: OldTable) -> 
   tried = combinations.to_try(rules, puzzle)
   combined = combinations.matching(rules, tried, puzzle)
   matches = (matching(rules.conventions, puzzle) + combined).map(convention => Match {
-    name: convention.name,
+    name: convention.name(),
     explanation: explain(rules.table_values, convention, puzzle, old_values),
   })
 

@@ -20,7 +20,7 @@ spec fn is_allowed(rules: Rules, members: [Size]) -> Bool {
 
 spec fn are_named(rules: Rules, members: [Size], names: Set<Text>) -> Bool {
   every member in members {
-    rules.declared.get(member) is some(declared) and names.has(declared.name)
+    rules.conventions.get(member) is some(convention) and names.has(convention.name())
   }
 }
 
@@ -95,11 +95,11 @@ proof fn subsets_grow(members: [Size], without: [Members], with_last: [Members],
 // ## How a combination counts
 
 spec fn written_value(rules: Rules, member: Size, letter: Letter) -> u32? {
-  (try rules.declared.get(member)).variants.get(letter)
+  (try rules.conventions.get(member)).definition.variants.get(letter)
 }
 
 spec fn written_reading(rules: Rules, member: Size) -> HintReading? {
-  (try rules.declared.get(member)).hints
+  (try rules.conventions.get(member)).definition.hints
 }
 
 spec fn joint_value(rules: Rules, members: [Size], letter: Letter) -> u32? {
@@ -134,7 +134,7 @@ spec fn joint_cell(rules: Rules, members: [Size], term: Term) -> Cell {
 }
 
 pub spec fn is_combined(convention: Convention, rules: Rules, members: [Size]) -> Bool {
-  convention.hints == joint_reading(rules, members) and every letter: Letter {
+  convention.reading() == joint_reading(rules, members) and every letter: Letter {
     convention.values.get(letter) == joint_value(rules, members, letter)
   }
 }
@@ -185,7 +185,7 @@ proof fn untouched_cells_stay(rules: Rules, members: [Size], member: Size, term:
 proof fn only_touching_are_tried(rules: Rules, members: [Size], puzzle: Puzzle) {
   claim if is_tried(rules, members, puzzle) {
     every member in members {
-      member < rules.declared.size
+      member < rules.conventions.size
         and any term in terms_in(puzzle) { could_change(rules, member, term) }
     }
   }
@@ -211,7 +211,7 @@ pub proof fn a_combination_has_all_its_members_lines(
   require agree(rules, members), is_combined(convention, rules, members)
 
   claim every member in members {
-    (if written_reading(rules, member) is some(reading) { convention.hints == reading })
+    (if written_reading(rules, member) is some(reading) { convention.reading() == reading })
       and every letter: Letter {
         if written_value(rules, member, letter) is some(value) {
           convention.values.get(letter) == value
@@ -226,14 +226,14 @@ pub proof fn a_combination_has_all_its_members_lines(
   }
 
   claim if every member in members { written_reading(rules, member) is none } {
-    convention.hints == :whole
+    convention.reading() == :whole
   }
 }
 
 // If a combination that's allowed and has no clash yields the year, so does a part with the same
 // column, which is either tried or a declared convention.
 pub proof fn no_match_is_lost(rules: Rules, members: [Size], puzzle: Puzzle) {
-  require rules.are_as_declared()
+  require rules.are_over_the_table()
   require is_allowed(rules, members), agree(rules, members), yields_together(rules, members, puzzle)
 
   spec part = without_idle(rules, members, terms_in(puzzle))

@@ -76,7 +76,7 @@ fn unknown_letter_lines(conventions: [Convention], puzzle: Puzzle) -> List<Text>
   var ruled_out = Map<Letter, Set<Text>>()
   for convention in conventions {
     for letter in convention.unknown_letters(puzzle) {
-      _ = ruled_out.get_or_insert(letter, Set()).add(convention.name)
+      _ = ruled_out.get_or_insert(letter, Set()).add(convention.name())
     }
   }
 

@@ -5,7 +5,7 @@ import unicode
 import ./cells { Place, Term }
 import ./chronograms { Chronogram, RecordedHint }
 import ./comparison { is_encoding_accident, is_variant }
-import ./counting { Convention, Sign }
+import ./counting { Convention, Definition, Sign, over_table }
 import ./declarations { table_column }
 import ./display { marked_name, printable }
 import ./encodings { Letter, Written }
@@ -26,10 +26,10 @@ type Row {
 
 // The lines are ready to print. `printable` would spell out the marks that the heading needs.
 pub fn lines(chronogram: Chronogram, rules: Rules, finding: Finding) -> List<Text> {
-  columns = [Convention { name: table_column, values: rules.table_values }]
+  columns = [over_table(Definition { name: table_column }, rules.table_values)]
     + rules.conventions
     + finding.combined
-  names = columns.map(column => printable(column.name))
+  names = columns.map(column => printable(column.name()))
   var rows = [Row { label: "", old_site: "old site", cells: names }]
     + phrase_rows(chronogram, rules, columns, finding)
   for hint in chronogram.hints { rows.append(hint_rows(hint, rules, columns)) }
@@ -46,9 +46,9 @@ pub fn lines(chronogram: Chronogram, rules: Rules, finding: Finding) -> List<Tex
 fn keep_names_in_order(heading: Str, columns: [Convention]) -> Text {
   var marked = "", rest = heading
   for column in columns {
-    name = printable(column.name)
+    name = printable(column.name())
     (before, some(after)) = rest.cut_text(name) else panic("the heading has every name")
-    marked.add("{before}{marked_name(column.name)}")
+    marked.add("{before}{marked_name(column.name())}")
     rest = after
   }
 
