@@ -7,42 +7,43 @@ import ./notation { text_of }
 import ./old_site { OldTable }
 import ./rules { Rules }
 
-pub data Match { name: Text, explanation: Explanation }
+pub data Match { convention: Convention, is_combination: Bool, explanation: Explanation }
 
 pub data Finding {
   puzzle: Puzzle,
-  old_values: List<Size>,      // what the old site counted for each letter of the phrase
-  matches: List<Match>,        // the declared conventions', and then those of `combined`
-  combined: List<Convention>,  // the combinations that yield the year
+  old_values: List<Size>,  // what the old site counted for each letter of the phrase
+  matches: List<Match>,
   combinations_tried: Size,
 }
 
 pub fn Finding.of(chronogram: Chronogram, rules: Rules, old_table: OldTable) -> Finding {
   claim result.puzzle == chronogram.puzzle(rules)
-  claim result.matches.map(found => found.name)
-    == (matching(rules.conventions, chronogram.puzzle(rules)) + result.combined).map(
-      convention => convention.name()
-    )
 
-  claim every at, convention in matching(rules.conventions, result.puzzle) + result.combined {
-    result.matches.get(at) is some(found)
-      and explains(
-        found.explanation, rules.table_values, convention, result.puzzle, result.old_values,
-      )
+  // The declared conventions that yield the year come first, and the rest are combinations.
+  claim starts_with_those_alone(result.matches, matching(rules.conventions, result.puzzle))
+
+  claim every found in result.matches {
+    explains(
+      found.explanation, rules.table_values, found.convention, result.puzzle, result.old_values,
+    )
   }
 
   // The combinations that match are exactly those that are tried and yield the year.
-  claim every convention in result.combined {
-    any members: Members {
-      is_tried(rules, members, result.puzzle)
-        and yields_together(rules, members, result.puzzle)
-        and is_combined(convention, rules, members)
+  claim every found in result.matches {
+    if found.is_combination {
+      any members: Members {
+        is_tried(rules, members, result.puzzle)
+          and yields_together(rules, members, result.puzzle)
+          and is_combined(found.convention, rules, members)
+      }
     }
   }
 
   claim every members: Members {
     if is_tried(rules, members, result.puzzle) and yields_together(rules, members, result.puzzle) {
-      any convention in result.combined { is_combined(convention, rules, members) }
+      any found in result.matches {
+        found.is_combination and is_combined(found.convention, rules, members)
+      }
     }
   }
 
@@ -53,7 +54,7 @@ pub fn Finding.of(chronogram: Chronogram, rules: Rules, old_table: OldTable) -> 
 
   claim result.combinations_tried == combinations.to_try(rules, result.puzzle).size
   claim if rules.combinable.size == 0 {
-    result.combined.size == 0 and result.combinations_tried == 0
+    result.combinations_tried == 0 and every found in result.matches { not found.is_combination }
   }
 
   // The causes leave nothing of the gap between the old site's sum and the recorded year.
@@ -69,17 +70,35 @@ pub fn Finding.of(chronogram: Chronogram, rules: Rules, old_table: OldTable) -> 
   written = rules.alphabet.as_written(chronogram.phrase.stripped)
   old_values = old_table.totals(written.map(letter => text_of(letter.chars)))
   tried = combinations.to_try(rules, puzzle)
-  combined = combinations.matching(rules, tried, puzzle)
-  matches = (matching(rules.conventions, puzzle) + combined).map(convention => Match {
-    name: convention.name(),
+  alone = matching(rules.conventions, puzzle).map(convention => Match {
+    convention,
+    is_combination: false,
     explanation: explain(rules.table_values, convention, puzzle, old_values),
   })
 
-  Finding { puzzle, old_values, matches, combined, combinations_tried: tried.size }
+  combined = combinations.matching(rules, tried, puzzle).map(convention => Match {
+    convention,
+    is_combination: true,
+    explanation: explain(rules.table_values, convention, puzzle, old_values),
+  })
+
+  Finding { puzzle, old_values, matches: alone + combined, combinations_tried: tried.size }
 }
 
-pub fn Finding.is_matched_alone(self) -> Bool { @matches.size > @combined.size }
+pub fn Finding.is_matched_alone(self) -> Bool { @matches.any(found => not found.is_combination) }
 
 pub fn Finding.is_only_by_combination(self) -> Bool {
-  not @combined.is_empty() and @matches.size == @combined.size
+  not @matches.is_empty() and @matches.all(found => found.is_combination)
+}
+
+// ## What the claims mean
+
+spec fn starts_with_those_alone(matches: [Match], alone: [Convention]) -> Bool {
+  alone.size <= matches.size and every at, found in matches {
+    if at < alone.size {
+      not found.is_combination and identical(found.convention, alone[at])
+    } else {
+      found.is_combination
+    }
+  }
 }

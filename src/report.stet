@@ -34,7 +34,7 @@ fn brief_lines(chronogram: Chronogram, rules: Rules, finding: Finding) -> List<T
 
 // The title comes last, so that right-to-left text in it can't reorder the rest.
 fn brief_line(chronogram: Chronogram, finding: Finding) -> Text {
-  names = finding.matches.map(found => marked_name(found.name)).join(", ")
+  names = finding.matches.map(found => marked_name(found.convention.name())).join(", ")
   "Line {chronogram.line}: {chronogram.year} by {names}: {printable(chronogram.title)}"
 }
 
@@ -91,7 +91,9 @@ fn unknown_letter_lines(conventions: [Convention], puzzle: Puzzle) -> List<Text>
   })
 }
 
-fn match_line(found: Match) -> Text { "  match: {found.name} ({causes(found.explanation)})" }
+fn match_line(found: Match) -> Text {
+  "  match: {found.convention.name()} ({causes(found.explanation)})"
+}
 
 fn causes(explanation: Explanation) -> Text {
   var parts: List<Text> = ["old site {explanation.old_sum}"]

@@ -28,7 +28,7 @@ type Row {
 pub fn lines(chronogram: Chronogram, rules: Rules, finding: Finding) -> List<Text> {
   columns = [over_table(Definition { name: table_column }, rules.table_values)]
     + rules.conventions
-    + finding.combined
+    + finding.matches.filter(found => found.is_combination).map(found => found.convention)
   names = columns.map(column => printable(column.name()))
   var rows = [Row { label: "", old_site: "old site", cells: names }]
     + phrase_rows(chronogram, rules, columns, finding)
