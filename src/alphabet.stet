@@ -1,5 +1,5 @@
 // Finds the letters to count in a text, by the editor's `same` and `ignore` lines.
-import ./encodings { Encodings, Letter, Written, letters_in }
+import ./encodings { Encodings, Letter, WrittenLetter, letters_in }
 import ./verse { Verse, is_mark, without_vowel_marks }
 
 pub data Alphabet { encodings: Encodings, ignored: Set<Char> }
@@ -7,20 +7,27 @@ pub data Alphabet { encodings: Encodings, ignored: Set<Char> }
 pub fn Alphabet.new() -> Alphabet { Alphabet { encodings: Encodings.new(), ignored: Set() } }
 
 // Returns the letters of a stripped text that are to be counted.
-pub fn Alphabet.letters(self, text: [Char]) -> List<Letter> {
-  claim result == @counted(letters_in(@encodings.plain_text(text)))
+pub fn Alphabet.letters(self, text: [Char]) -> List<WrittenLetter> {
+  spec letters = result.map(written => written.letter)
+  claim letters == @counted(letters_in(@encodings.plain_text(text)))
 
   // No character is lost, added or moved, apart from those that the editor ignores.
-  claim @unignored(result.flat_map(letter => letter)) == @unignored(@encodings.plain_text(text))
+  claim @unignored(letters.flat_map(letter => letter)) == @unignored(@encodings.plain_text(text))
 
   proof only_ignored_are_left_out(self, letters_in(@encodings.plain_text(text)))
-  @drop_ignored(@encodings.letters(text))
+  @drop_ignored(@encodings.written_letters(text))
 }
 
-fn Alphabet.drop_ignored(self, letters: [Letter]) -> List<Letter> {
-  claim result == @counted(letters)
+fn Alphabet.drop_ignored(self, take letters: List<WrittenLetter>) -> List<WrittenLetter> {
+  claim result.map(written => written.letter) == @counted(letters.map(written => written.letter))
 
-  letters.filter_map(letter => @without_ignored(letter))
+  var counted = List<WrittenLetter>()
+  for written in take letters {
+    letter = @without_ignored(written.letter) else continue
+    counted.push(WrittenLetter { ..written, letter })
+  }
+
+  counted
 }
 
 // A text with no letters, such as a ditto mark, stands for something that wasn't recorded.
@@ -28,17 +35,6 @@ pub fn Alphabet.lacks_letters(self, verse: Verse) -> Bool {
   claim result == not @has_letters(verse)
 
   @letters(verse.stripped).is_empty()
-}
-
-// Returns the characters that the text has for each of those letters.
-pub fn Alphabet.as_written(self, text: [Char]) -> List<Written> {
-  written = @encodings.as_written(text)
-  var counted = List<Written>()
-  for at, letter in @encodings.letters(text) {
-    if @without_ignored(letter) is not none { counted.push(written[at]) }
-  }
-
-  counted
 }
 
 // Returns the letter without its ignored marks, or none if nothing of it counts. An ignored

@@ -2,6 +2,7 @@
 part equivalence, unknowns
 
 import ./counting { Amount, Hint, Puzzle, Sign }
+import ./encodings { WrittenLetter }
 import ./hints { split_hints }
 import ./mistake { Mistake }
 import ./numbers { is_number, read_number, spells_number }
@@ -118,6 +119,10 @@ pub fn Chronogram.puzzle(self, rules: Rules) -> Puzzle {
     result.hints[at].sign == hint.sign and is_amount_of(result.hints[at].amount, hint.clue, rules)
   }
 
+  plain_puzzle(@written_puzzle(rules))
+}
+
+pub fn Chronogram.written_puzzle(self, rules: Rules) -> Puzzle<WrittenLetter> {
   Puzzle {
     phrase: rules.alphabet.letters(@phrase.stripped),
     hints: @hints.map(hint => Hint { sign: hint.sign, amount: hint.clue.amount(rules) }),
@@ -125,12 +130,28 @@ pub fn Chronogram.puzzle(self, rules: Rules) -> Puzzle {
   }
 }
 
-fn Clue.amount(self, rules: Rules) -> Amount {
-  claim is_amount_of(result, self, rules)
+fn Clue.amount(self, rules: Rules) -> Amount<WrittenLetter> {
+  claim is_amount_of(plain_amount(result), self, rules)
 
   match self {
     :number(number) => :number(number)
     :words(verse) => :letters(rules.alphabet.letters(verse.stripped))
+  }
+}
+
+// Leaves out how each letter was written, so that it can't affect the count.
+pub fn plain_puzzle(puzzle: Puzzle<WrittenLetter>) -> Puzzle {
+  Puzzle {
+    phrase: puzzle.phrase.map(written => written.letter),
+    hints: puzzle.hints.map(hint => Hint { sign: hint.sign, amount: plain_amount(hint.amount) }),
+    year: puzzle.year,
+  }
+}
+
+fn plain_amount(amount: Amount<WrittenLetter>) -> Amount {
+  match amount {
+    :number(number) => :number(number)
+    :letters(letters) => :letters(letters.map(written => written.letter))
   }
 }
 

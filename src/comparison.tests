@@ -37,8 +37,8 @@ test "causes that cancel out are still given" {
 }
 
 test "a variant in a hint is a matter of spelling, if it counts" {
-  hint = Hint { sign: :subtract, amount: :letters([['a'], ['b']]) }
-  puzzle = Puzzle { phrase: [['a']], hints: [hint], year: 1 }
+  hint: Hint = Hint { sign: :subtract, amount: :letters([['a'], ['b']]) }
+  puzzle: Puzzle = Puzzle { phrase: [['a']], hints: [hint], year: 1 }
   (reading, spelling, hints): (HintReading, Int?, Int?) =
     each((:whole, -3, -3), (:first_letter, none, -1), (:ignored, none, none))
   expect explain(values_of(1, 2), counting_as(1, 5, reading), puzzle, [1])

@@ -19,11 +19,12 @@ pub table Sign | factor: Int {
   subtract     | -1
 }
 
-pub type Amount = number(u32) | letters(List<Letter>)
-pub data Hint { sign: Sign, amount: Amount }
+pub type Amount<L = Letter> = number(u32) | letters(List<L>)
+pub data Hint<L = Letter> { sign: Sign, amount: Amount<L> }
 
-// All of a chronogram that counting may see.
-pub data Puzzle { phrase: List<Letter>, hints: List<Hint>, year: u32 }
+// With plain letters, this is all of a chronogram that counting may see. A puzzle of written
+// letters is for the old site and the worksheet.
+pub data Puzzle<L: Copy = Letter> { phrase: List<L>, hints: List<Hint<L>>, year: u32 }
 
 pub fn over_table(take definition: Definition, table_values: Values) -> Convention {
   claim identical(result.definition, definition) and result.is_over(table_values)
@@ -47,7 +48,7 @@ pub fn HintReading.letters_counted(self, size: Size) -> Size {
 }
 
 // Returns the letters of the phrase and then those of the hints, whether or not they count.
-pub fn Puzzle.all_letters(self) -> List<Letter> {
+pub fn Puzzle.all_letters(self) -> List<L> {
   @phrase + @hints.flat_map(hint => if hint.amount is :letters(letters) { letters } else { [] })
 }
 

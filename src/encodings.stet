@@ -5,6 +5,10 @@ import ./verse { is_mark, is_vowel_mark }
 // A character and the marks on it, in its plain encoding.
 pub type Letter = List<Char>
 
+// A letter, and the characters that a text has for it. A ligature is given for the first of its
+// letters. The others continue it, and have only the marks that follow it, if any.
+pub data WrittenLetter { letter: Letter, chars: List<Char>, continues_ligature: Bool }
+
 // The plain encoding of each character that the editor has declared to have one. Replacing single
 // characters, and not sequences, is what makes an equivalence hold whatever stands beside it.
 pub type Encodings { pub readonly plain_by_char: Map<Char, List<Char>> }
@@ -42,50 +46,35 @@ pub fn Encodings.declare(edit self, char: Char, plain: [Char]) {
 
 pub fn Encodings.plain(self, char: Char) -> List<Char> { @plain_by_char.get(char) else [char] }
 
-pub fn Encodings.letters(self, text: [Char]) -> List<Letter> {
-  claim result == letters_in(@plain_text(text))
-
-  split_letters(text.flat_map(char => @plain(char)))
-}
-
-// Returns true for a character that's declared to stand for several letters.
-pub fn Encodings.is_ligature(self, char: Char) -> Bool { @letters([char]).size > 1 }
-
 // A mark belongs to the letter before it. So alif with madd is never counted as a bare alif.
-fn split_letters(text: [Char]) -> List<Letter> {
-  claim result == letters_in(text)
-  claim result.flat_map(letter => letter) == text
+pub fn Encodings.written_letters(self, text: [Char]) -> List<WrittenLetter> {
+  claim result.map(written => written.letter) == letters_in(@plain_text(text))
+  claim result.map(written => written.letter).flat_map(letter => letter) == @plain_text(text)
 
-  var letters = List<Letter>()
+  var letters = List<WrittenLetter>()
   for char in text {
-    if is_mark(char) and not letters.is_empty() {
-      letters[letters.size - 1].push(char)
-    } else {
-      letters.push([char])
+    for at, part in @plain(char) {
+      if not is_mark(part) or letters.is_empty() {
+        letters.push(WrittenLetter { letter: [], chars: [], continues_ligature: at > 0 })
+      }
+
+      edit last = letters[letters.size - 1]
+      last.letter.push(part)
+      if at == 0 { last.chars.push(char) }
     }
   }
 
   letters
 }
 
-// The characters that a text has for one letter. A ligature is given for the first of its letters.
-// The others continue it, and have only the marks that follow it, if any.
-pub data Written { chars: List<Char>, continues_ligature: Bool }
+pub fn Encodings.letters(self, text: [Char]) -> List<Letter> {
+  claim result == letters_in(@plain_text(text))
 
-pub fn Encodings.as_written(self, text: [Char]) -> List<Written> {
-  var written = List<Written>()
-  for char in text {
-    for at, part in @plain(char) {
-      if not is_mark(part) or written.is_empty() {
-        written.push(Written { chars: [], continues_ligature: at > 0 })
-      }
-
-      if at == 0 { written[written.size - 1].chars.push(char) }
-    }
-  }
-
-  written
+  @written_letters(text).map(written => written.letter)
 }
+
+// Returns true for a character that's declared to stand for several letters.
+pub fn Encodings.is_ligature(self, char: Char) -> Bool { @letters([char]).size > 1 }
 
 // ## What the claims mean
 

@@ -41,16 +41,14 @@ test "declarations that conflict are refused" {
 }
 
 test "each letter is traced to what was written" {
-  written = urdu().as_written([lam_alif, arabic_ye, high_hamza, lam_alif, madd])
+  written = urdu().written_letters([lam_alif, arabic_ye, high_hamza, lam_alif, madd])
   expect written.map(letter => letter.chars)
     == [[lam_alif], [], [arabic_ye, high_hamza], [lam_alif], [madd]]
   expect written.map(letter => letter.continues_ligature) == [false, true, false, false, true]
 }
 
-test "what was written lines up with the letters, and none of it is lost" (choices: List<u8>) {
+test "none of what was written is lost" (choices: List<u8>) {
   alphabet: List<Char> = ['ا', 'آ', 'ئ', ' ', madd, hamza, arabic_ye, high_hamza, lam_alif]
   text = choices.map(choice => alphabet[Int(choice) % alphabet.size])
-  written = urdu().as_written(text)
-  expect written.size == urdu().letters(text).size
-  expect written.flat_map(letter => letter.chars) == text
+  expect urdu().written_letters(text).flat_map(letter => letter.chars) == text
 }

@@ -1,8 +1,9 @@
 // Counts one chronogram the old way and under every convention and combination.
-import ./chronograms { Chronogram }
+import ./chronograms { Chronogram, plain_puzzle }
 import ./combinations { Members, is_combined, is_tried, yields_together }
 import ./comparison { Explanation, explain, explains }
 import ./counting { Convention, Puzzle, matching, yields_year }
+import ./encodings { WrittenLetter }
 import ./notation { text_of }
 import ./old_site { OldTable }
 import ./rules { Rules }
@@ -11,6 +12,7 @@ pub data Match { convention: Convention, is_combination: Bool, explanation: Expl
 
 pub data Finding {
   puzzle: Puzzle,
+  written: Puzzle<WrittenLetter>,
   old_values: List<Size>,  // what the old site counted for each letter of the phrase
   matches: List<Match>,
   combinations_tried: Size,
@@ -66,9 +68,9 @@ pub fn Finding.of(chronogram: Chronogram, rules: Rules, old_table: OldTable) -> 
 
   claim last OldTable.totals returned answer and answer == result.old_values
 
-  puzzle = chronogram.puzzle(rules)
-  written = rules.alphabet.as_written(chronogram.phrase.stripped)
-  old_values = old_table.totals(written.map(letter => text_of(letter.chars)))
+  written = chronogram.written_puzzle(rules)
+  puzzle = plain_puzzle(written)
+  old_values = old_table.totals(written.phrase.map(letter => text_of(letter.chars)))
   tried = combinations.to_try(rules, puzzle)
   alone = matching(rules.conventions, puzzle).map(convention => Match {
     convention,
@@ -82,7 +84,7 @@ pub fn Finding.of(chronogram: Chronogram, rules: Rules, old_table: OldTable) -> 
     explanation: explain(rules.table_values, convention, puzzle, old_values),
   })
 
-  Finding { puzzle, old_values, matches: alone + combined, combinations_tried: tried.size }
+  Finding { puzzle, written, old_values, matches: alone + combined, combinations_tried: tried.size }
 }
 
 pub fn Finding.is_matched_alone(self) -> Bool { @matches.any(found => not found.is_combination) }

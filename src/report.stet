@@ -42,7 +42,7 @@ fn entry_lines(chronogram: Chronogram, rules: Rules, finding: Finding) -> List<T
   claim every found in finding.matches { result.has(printable(match_line(found))) }
 
   var lines = heading(chronogram).map(line => printable(line))
-  for line in worksheet.lines(chronogram, rules, finding) { lines.push("    {line}") }
+  for line in worksheet.lines(rules, finding) { lines.push("    {line}") }
   lines.append(unknown_letter_lines(rules.conventions, finding.puzzle).map(line => printable(line)))
   for found in finding.matches { lines.push(printable(match_line(found))) }
   if finding.matches.is_empty() { lines.push("  no convention yields {chronogram.year}") }

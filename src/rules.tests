@@ -42,7 +42,7 @@ table Word       | typed: Str      | worth: Int {
 test "the sample gives a word with a ligature its true total, or none" {
   word = each(Word.all)
   rules = sample.read_rules()
-  phrase = rules.alphabet.letters(word.typed.char_list())
+  phrase = rules.alphabet.letters(word.typed.char_list()).map(written => written.letter)
   if rules.conventions[0].total(Puzzle { phrase, hints: [], year: 1 }) is some(total) {
     expect total == word.worth
   }

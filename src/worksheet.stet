@@ -3,12 +3,11 @@
 // The letters come last in their rows, so that right-to-left text can't reorder the numbers.
 import unicode
 import ./cells { Place, Term }
-import ./chronograms { Chronogram, RecordedHint }
 import ./comparison { is_encoding_accident, is_variant }
-import ./counting { Convention, Definition, Sign, over_table }
+import ./counting { Convention, Definition, Hint, Sign, over_table }
 import ./declarations { table_column }
 import ./display { marked_name, printable }
-import ./encodings { Letter, Written }
+import ./encodings { Letter, WrittenLetter }
 import ./findings { Finding }
 import ./notation { code_points, text_of }
 import ./rules { Rules }
@@ -25,14 +24,14 @@ type Row {
 }
 
 // The lines are ready to print. `printable` would spell out the marks that the heading needs.
-pub fn lines(chronogram: Chronogram, rules: Rules, finding: Finding) -> List<Text> {
+pub fn lines(rules: Rules, finding: Finding) -> List<Text> {
   columns = [over_table(Definition { name: table_column }, rules.table_values)]
     + rules.conventions
     + finding.matches.filter(found => found.is_combination).map(found => found.convention)
   names = columns.map(column => printable(column.name()))
-  var rows = [Row { label: "", old_site: "old site", cells: names }]
-    + phrase_rows(chronogram, rules, columns, finding)
-  for hint in chronogram.hints { rows.append(hint_rows(hint, rules, columns)) }
+  var rows =
+    [Row { label: "", old_site: "old site", cells: names }] + phrase_rows(rules, columns, finding)
+  for hint in finding.written.hints { rows.append(hint_rows(hint, rules, columns)) }
   rows.append(total_rows(columns, finding))
 
   alignments = [unicode.Align.left] + List.filled(columns.size + 1, unicode.Align.right)
@@ -55,22 +54,17 @@ fn keep_names_in_order(heading: Str, columns: [Convention]) -> Text {
   marked + rest
 }
 
-fn phrase_rows(
-  chronogram: Chronogram,
-  rules: Rules,
-  columns: [Convention],
-  finding: Finding,
-) -> List<Row> {
-  written = rules.alphabet.as_written(chronogram.phrase.stripped)
+fn phrase_rows(rules: Rules, columns: [Convention], finding: Finding) -> List<Row> {
   var rows = List<Row>()
-  for at, letter in finding.puzzle.phrase {
+  for at, written in finding.written.phrase {
+    letter = written.letter
     old_value = finding.old_values[at]
     rows.push(Row {
       label: if at == 0 { "phrase" } else { "" },
       old_site: "{old_value}",
       cells: cells_of(Term { item: :letter(letter), place: :phrase }, columns),
       note: note(rules, letter, is_encoding_accident(rules.table_values, letter, old_value)),
-      written: identify(written[at], letter),
+      written: identify(written),
     })
   }
 
@@ -78,8 +72,8 @@ fn phrase_rows(
 }
 
 // The old site knew nothing of hints, so its column is blank.
-fn hint_rows(hint: RecordedHint, rules: Rules, columns: [Convention]) -> List<Row> {
-  match hint.clue {
+fn hint_rows(hint: Hint<WrittenLetter>, rules: Rules, columns: [Convention]) -> List<Row> {
+  match hint.amount {
     :number(number) => [
       Row {
         label: hint.sign.name,
@@ -89,21 +83,25 @@ fn hint_rows(hint: RecordedHint, rules: Rules, columns: [Convention]) -> List<Ro
         ),
       },
     ]
-    :words(verse) => word_rows(hint.sign, verse.stripped, rules, columns)
+    :letters(letters) => word_rows(hint.sign, letters, rules, columns)
   }
 }
 
-fn word_rows(sign: Sign, words: [Char], rules: Rules, columns: [Convention]) -> List<Row> {
-  letters = rules.alphabet.letters(words)
-  written = rules.alphabet.as_written(words)
+fn word_rows(
+  sign: Sign,
+  letters: [WrittenLetter],
+  rules: Rules,
+  columns: [Convention],
+) -> List<Row> {
   var rows = List<Row>()
-  for at, letter in letters {
+  for at, written in letters {
+    letter = written.letter
     place: Place = if at == 0 { :hint_start } else { :rest_of_hint }
     rows.push(Row {
       label: if at == 0 { sign.name } else { "" },
       cells: cells_of(Term { item: :letter(letter), place, sign }, columns),
       note: note(rules, letter, false),
-      written: identify(written[at], letter),
+      written: identify(written),
     })
   }
 
@@ -150,7 +148,10 @@ fn note(rules: Rules, letter: Letter, is_accident: Bool) -> Text {
 }
 
 // Encodings of one letter look alike, so the code points are given too.
-fn identify(written: Written, letter: Letter) -> Text {
-  if written.continues_ligature { return "(in the ligature) {printable(text_of(letter))}" }
+fn identify(written: WrittenLetter) -> Text {
+  if written.continues_ligature {
+    return "(in the ligature) {printable(text_of(written.letter))}"
+  }
+
   "{code_points(written.chars)} {printable(text_of(written.chars))}"
 }

@@ -18,7 +18,7 @@ const conventions = """
 fn worksheet_for(row: Str) -> List<Text> {
   rules = Rules.read(sample.letters, Declarations.read(conventions))
   chronogram = chronograms.read("title,phrase,year,add,subtract\n{row}", rules)[0]
-  lines(chronogram, rules, Finding.of(chronogram, rules, OldTable.parse(sample.letters)))
+  lines(rules, Finding.of(chronogram, rules, OldTable.parse(sample.letters)))
 }
 
 test "each letter and hint has a row, which says why its numbers differ" {
