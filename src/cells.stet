@@ -2,25 +2,25 @@
 import ./counting {
   Convention, Hint, HintReading, Puzzle, Sign, exact_adjustment, exact_sum, yields_year,
 }
-import ./encodings { Letter }
+import ./encodings { Letter, WrittenLetter }
 
 // A hint's number stands at its start.
 pub type Place = phrase | hint_start | rest_of_hint
-pub type Item = number(u32) | letter(Letter)
+pub type Item<L = Letter> = number(u32) | letter(L)
 
 // One letter or number of a chronogram, which has a row in the worksheet.
-pub data Term { item: Item, place: Place, sign: Sign = :add }
+pub data Term<L = Letter> { item: Item<L>, place: Place, sign: Sign = :add }
 
 pub type Cell = worth(Int) | unknown | not_counted
 
-pub fn terms_of(puzzle: Puzzle) -> List<Term> {
+pub fn terms_of<L: Copy + Equal>(puzzle: Puzzle<L>) -> List<Term<L>> {
   claim result == terms_in(puzzle)
 
   puzzle.phrase.map(letter => Term { item: :letter(letter), place: :phrase })
     + puzzle.hints.flat_map(hint => terms_of_hint(hint))
 }
 
-fn terms_of_hint(hint: Hint) -> List<Term> {
+fn terms_of_hint<L: Copy + Equal>(hint: Hint<L>) -> List<Term<L>> {
   claim result == terms_in_hint(hint)
 
   match hint.amount {
@@ -46,22 +46,32 @@ pub fn Term.cell(self, value: u32?, reading: HintReading) -> Cell {
   if is_counted(@place, reading) { :worth(@sign.factor * known) } else { :not_counted }
 }
 
-pub fn Term.cell_under(self, convention: Convention) -> Cell {
-  value: u32? = match @item {
+pub fn cell_under(term: Term, convention: Convention) -> Cell {
+  value: u32? = match term.item {
     :number(number) => number
     :letter(letter) => convention.values.get(letter)
   }
 
-  @cell(value, convention.reading())
+  term.cell(value, convention.reading())
+}
+
+// Leaves out how a term's letter was written.
+pub fn plain_term(term: Term<WrittenLetter>) -> Term {
+  item: Item = match term.item {
+    :number(number) => :number(number)
+    :letter(written) => :letter(written.letter)
+  }
+
+  Term { item, place: term.place, sign: term.sign }
 }
 
 // ## What the claims mean
 
-pub spec fn terms_in(puzzle: Puzzle) -> [Term] {
+pub spec fn terms_in<L: Copy>(puzzle: Puzzle<L>) -> [Term<L>] {
   terms_at(puzzle.phrase, :phrase, :add) + puzzle.hints.flat_map(hint => terms_in_hint(hint))
 }
 
-spec fn terms_in_hint(hint: Hint) -> [Term] {
+spec fn terms_in_hint<L: Copy>(hint: Hint<L>) -> [Term<L>] {
   match hint.amount {
     :number(number) => [Term { item: :number(number), place: :hint_start, sign: hint.sign }]
     :letters(letters) => terms_at(letters.first_items(1), :hint_start, hint.sign)
@@ -69,12 +79,12 @@ spec fn terms_in_hint(hint: Hint) -> [Term] {
   }
 }
 
-spec fn terms_at(letters: [Letter], place: Place, sign: Sign) -> [Term] {
+spec fn terms_at<L: Copy>(letters: [L], place: Place, sign: Sign) -> [Term<L>] {
   letters.map(letter => Term { item: :letter(letter), place, sign })
 }
 
 pub spec fn column_of(convention: Convention, terms: [Term]) -> [Cell] {
-  terms.map(term => term.cell_under(convention))
+  terms.map(term => cell_under(term, convention))
 }
 
 pub spec fn adds_up_to(column: [Cell], year: Int) -> Bool {

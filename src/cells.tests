@@ -12,16 +12,16 @@ test "a reading counts a letter by its place" {
     (:first_letter, [:worth(2), :worth(2), :not_counted]),
     (:ignored, [:worth(2), :not_counted, :not_counted]),
   )
-  terms = Place.all.map(place => Term { item: :letter(['b']), place })
-  expect terms.map(term => term.cell_under(reading_hints(reading))) == expected
+  terms: List<Term> = Place.all.map(place => Term { item: :letter(['b']), place })
+  expect terms.map(term => cell_under(term, reading_hints(reading))) == expected
 }
 
 test "a number that's subtracted is negative" {
-  term = Term { item: :number(7), place: :hint_start, sign: :subtract }
-  expect term.cell_under(reading_hints(:first_letter)) == :worth(-7)
+  term: Term = Term { item: :number(7), place: :hint_start, sign: :subtract }
+  expect cell_under(term, reading_hints(:first_letter)) == :worth(-7)
 }
 
 test "an unknown letter is unknown wherever it stands" {
-  term = Term { item: :letter(['x']), place: each(Place.all) }
-  expect term.cell_under(reading_hints(each(HintReading.all))) == :unknown
+  term: Term = Term { item: :letter(['x']), place: each(Place.all) }
+  expect cell_under(term, reading_hints(each(HintReading.all))) == :unknown
 }

@@ -1,4 +1,5 @@
 // Counts one chronogram the old way and under every convention and combination.
+import ./cells { Term, terms_of }
 import ./chronograms { Chronogram, plain_puzzle }
 import ./combinations { Members, is_combined, is_tried, yields_together }
 import ./comparison { Explanation, explain, explains }
@@ -10,10 +11,12 @@ import ./rules { Rules }
 
 pub data Match { convention: Convention, is_combination: Bool, explanation: Explanation }
 
+// The old site knew nothing of hints, so only a letter of the phrase has an old value.
+pub data ComparedTerm { term: Term<WrittenLetter>, old_value: Size? }
+
 pub data Finding {
   puzzle: Puzzle,
-  written: Puzzle<WrittenLetter>,
-  old_values: List<Size>,  // what the old site counted for each letter of the phrase
+  terms: List<ComparedTerm>,
   matches: List<Match>,
   combinations_tried: Size,
 }
@@ -24,11 +27,12 @@ pub fn Finding.of(chronogram: Chronogram, rules: Rules, old_table: OldTable) -> 
   // The declared conventions that yield the year come first, and the rest are combinations.
   claim starts_with_those_alone(result.matches, matching(rules.conventions, result.puzzle))
 
-  claim every found in result.matches {
-    explains(
-      found.explanation, rules.table_values, found.convention, result.puzzle, result.old_values,
-    )
-  }
+  // The worksheet and the causes both rest on what the old site answered.
+  claim last OldTable.totals returned old_values
+    and (every at, compared in result.terms { compared.old_value == old_values.get(at) })
+    and every found in result.matches {
+      explains(found.explanation, rules.table_values, found.convention, result.puzzle, old_values)
+    }
 
   // The combinations that match are exactly those that are tried and yield the year.
   claim every found in result.matches {
@@ -66,8 +70,6 @@ pub fn Finding.of(chronogram: Chronogram, rules: Rules, old_table: OldTable) -> 
       == chronogram.year - causes.old_sum
   }
 
-  claim last OldTable.totals returned answer and answer == result.old_values
-
   written = chronogram.written_puzzle(rules)
   puzzle = plain_puzzle(written)
   old_values = old_table.totals(written.phrase.map(letter => text_of(letter.chars)))
@@ -84,7 +86,21 @@ pub fn Finding.of(chronogram: Chronogram, rules: Rules, old_table: OldTable) -> 
     explanation: explain(rules.table_values, convention, puzzle, old_values),
   })
 
-  Finding { puzzle, written, old_values, matches: alone + combined, combinations_tried: tried.size }
+  terms = beside_old_values(terms_of(written), old_values)
+  Finding { puzzle, terms, matches: alone + combined, combinations_tried: tried.size }
+}
+
+// The phrase's terms come first, so they're the ones that get a value.
+fn beside_old_values(
+  take terms: List<Term<WrittenLetter>>,
+  old_values: [Size],
+) -> List<ComparedTerm> {
+  var compared = List<ComparedTerm>()
+  for at, term in take terms {
+    compared.push(ComparedTerm { term, old_value: old_values.get(at) })
+  }
+
+  compared
 }
 
 pub fn Finding.is_matched_alone(self) -> Bool { @matches.any(found => not found.is_combination) }

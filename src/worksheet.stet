@@ -2,13 +2,13 @@
 //
 // The letters come last in their rows, so that right-to-left text can't reorder the numbers.
 import unicode
-import ./cells { Place, Term }
+import ./cells { Term, cell_under, plain_term }
 import ./comparison { is_encoding_accident, is_variant }
-import ./counting { Convention, Definition, Hint, Sign, over_table }
+import ./counting { Convention, Definition, over_table }
 import ./declarations { table_column }
 import ./display { marked_name, printable }
 import ./encodings { Letter, WrittenLetter }
-import ./findings { Finding }
+import ./findings { ComparedTerm, Finding }
 import ./notation { code_points, text_of }
 import ./rules { Rules }
 
@@ -29,9 +29,12 @@ pub fn lines(rules: Rules, finding: Finding) -> List<Text> {
     + rules.conventions
     + finding.matches.filter(found => found.is_combination).map(found => found.convention)
   names = columns.map(column => printable(column.name()))
-  var rows =
-    [Row { label: "", old_site: "old site", cells: names }] + phrase_rows(rules, columns, finding)
-  for hint in finding.written.hints { rows.append(hint_rows(hint, rules, columns)) }
+  var rows: List<Row> = [Row { label: "", old_site: "old site", cells: names }]
+  for at, compared in finding.terms {
+    label = if at == 0 { "phrase" } else { hint_label(compared.term) }
+    rows.push(term_row(label, compared, rules, columns))
+  }
+
   rows.append(total_rows(columns, finding))
 
   alignments = [unicode.Align.left] + List.filled(columns.size + 1, unicode.Align.right)
@@ -54,80 +57,41 @@ fn keep_names_in_order(heading: Str, columns: [Convention]) -> Text {
   marked + rest
 }
 
-fn phrase_rows(rules: Rules, columns: [Convention], finding: Finding) -> List<Row> {
-  var rows = List<Row>()
-  for at, written in finding.written.phrase {
-    letter = written.letter
-    old_value = finding.old_values[at]
-    rows.push(Row {
-      label: if at == 0 { "phrase" } else { "" },
-      old_site: "{old_value}",
-      cells: cells_of(Term { item: :letter(letter), place: :phrase }, columns),
-      note: note(rules, letter, is_encoding_accident(rules.table_values, letter, old_value)),
-      written: identify(written),
-    })
-  }
-
-  rows
+fn hint_label(term: Term<WrittenLetter>) -> Str {
+  if term.place is :hint_start { term.sign.name } else { "" }
 }
 
-// The old site knew nothing of hints, so its column is blank.
-fn hint_rows(hint: Hint<WrittenLetter>, rules: Rules, columns: [Convention]) -> List<Row> {
-  match hint.amount {
-    :number(number) => [
-      Row {
-        label: hint.sign.name,
-        cells: cells_of(
-          Term { item: :number(number), place: :hint_start, sign: hint.sign },
-          columns,
-        ),
-      },
-    ]
-    :letters(letters) => word_rows(hint.sign, letters, rules, columns)
-  }
-}
-
-fn word_rows(
-  sign: Sign,
-  letters: [WrittenLetter],
-  rules: Rules,
-  columns: [Convention],
-) -> List<Row> {
-  var rows = List<Row>()
-  for at, written in letters {
-    letter = written.letter
-    place: Place = if at == 0 { :hint_start } else { :rest_of_hint }
-    rows.push(Row {
-      label: if at == 0 { sign.name } else { "" },
-      cells: cells_of(Term { item: :letter(letter), place, sign }, columns),
-      note: note(rules, letter, false),
+fn term_row(label: Str, compared: ComparedTerm, rules: Rules, columns: [Convention]) -> Row {
+  cells = cells_of(plain_term(compared.term), columns)
+  match compared.term.item {
+    :number(_) => Row { label, cells }
+    :letter(written) => Row {
+      label,
+      old_site: if compared.old_value is some(value) { "{value}" } else { "" },
+      cells,
+      note: note(rules, written.letter, compared.old_value),
       written: identify(written),
-    })
+    }
   }
-
-  rows
 }
 
 fn total_rows(columns: [Convention], finding: Finding) -> List<Row> {
-  old_sum = finding.old_values.sum()
+  old_sum = finding.terms.filter_map(compared => compared.old_value).sum()
   year = Int(finding.puzzle.year)
   totals = columns.map(column => column.total(finding.puzzle))
+  gaps = totals.map(total => total.map(known => known - year))
   [
-    Row { label: "total", old_site: "{old_sum}", cells: totals.map(total => less(total, 0)) },
-    Row {
-      label: "off by",
-      old_site: "{old_sum - year}",
-      cells: totals.map(total => less(total, year)),
-    },
+    Row { label: "total", old_site: "{old_sum}", cells: totals.map(number_or_unknown) },
+    Row { label: "off by", old_site: "{old_sum - year}", cells: gaps.map(number_or_unknown) },
   ]
 }
 
-fn less(total: Int?, amount: Int) -> Text {
-  if total is some(known) { "{known - amount}" } else { unknown }
+fn number_or_unknown(number: Int?) -> Text {
+  if number is some(known) { "{known}" } else { unknown }
 }
 
 fn cells_of(term: Term, columns: [Convention]) -> List<Text> {
-  columns.map(column => match term.cell_under(column) {
+  columns.map(column => match cell_under(term, column) {
     :worth(value) => "{value}"
     :unknown => unknown
     :not_counted => not_counted
@@ -135,11 +99,14 @@ fn cells_of(term: Term, columns: [Convention]) -> List<Text> {
 }
 
 // Says why a row's numbers differ.
-fn note(rules: Rules, letter: Letter, is_accident: Bool) -> Text {
+fn note(rules: Rules, letter: Letter, old_value: Size?) -> Text {
   if not rules.conventions.any(convention => convention.values.has(letter)) { return "unknown" }
 
   var reasons = List<Text>()
-  if is_accident { reasons.push("encoding") }
+  if old_value is some(value) and is_encoding_accident(rules.table_values, letter, value) {
+    reasons.push("encoding")
+  }
+
   if rules.conventions.any(convention => is_variant(rules.table_values, convention, letter)) {
     reasons.push("spelling")
   }
