@@ -18,23 +18,20 @@ pub fn Alphabet.letters(self, text: [Char]) -> List<WrittenLetter> {
   @drop_ignored(@encodings.written_letters(text))
 }
 
-fn Alphabet.drop_ignored(self, take letters: List<WrittenLetter>) -> List<WrittenLetter> {
+fn Alphabet.drop_ignored(self, letters: [WrittenLetter]) -> List<WrittenLetter> {
   claim result.map(written => written.letter) == @counted(letters.map(written => written.letter))
 
-  var counted = List<WrittenLetter>()
-  for written in take letters {
-    letter = @without_ignored(written.letter) else continue
-    counted.push(WrittenLetter { ..written, letter })
-  }
-
-  counted
+  letters.filter_map(written => WrittenLetter {
+    ..written,
+    letter: try @without_ignored(written.letter),
+  })
 }
 
 // A text with no letters, such as a ditto mark, stands for something that wasn't recorded.
 pub fn Alphabet.lacks_letters(self, verse: Verse) -> Bool {
   claim result == not @has_letters(verse)
 
-  @letters(verse.stripped).is_empty()
+  verse.stripped.all(char => @encodings.plain(char).all(part => @ignored.has(part)))
 }
 
 // Returns the letter without its ignored marks, or none if nothing of it counts. An ignored

@@ -24,7 +24,7 @@ pub data Hint<L = Letter> { sign: Sign, amount: Amount<L> }
 
 // With plain letters, this is all of a chronogram that counting may see. A puzzle of written
 // letters is for the old site and the worksheet.
-pub data Puzzle<L: Copy = Letter> { phrase: List<L>, hints: List<Hint<L>>, year: u32 }
+pub data Puzzle<L = Letter> { phrase: List<L>, hints: List<Hint<L>>, year: u32 }
 
 pub fn over_table(take definition: Definition, table_values: Values) -> Convention {
   claim identical(result.definition, definition) and result.is_over(table_values)
@@ -47,16 +47,17 @@ pub fn HintReading.letters_counted(self, size: Size) -> Size {
   }
 }
 
-// Returns the letters of the phrase and then those of the hints, whether or not they count.
-pub fn Puzzle.all_letters(self) -> List<L> {
-  @phrase + @hints.flat_map(hint => if hint.amount is :letters(letters) { letters } else { [] })
-}
-
 pub fn Convention.unknown_letters(self, puzzle: Puzzle) -> List<Letter> {
   claim result.is_empty() == knows_every_letter(@values, puzzle)
-  claim every letter in puzzle.all_letters() { result.has(letter) == not @values.has(letter) }
+  claim every letter in all_letters(puzzle) { result.has(letter) == not @values.has(letter) }
 
-  puzzle.all_letters().filter(letter => not @values.has(letter))
+  @unknown_among(puzzle.phrase) + puzzle.hints.flat_map(hint => {
+    if hint.amount is :letters(letters) { @unknown_among(letters) } else { [] }
+  })
+}
+
+fn Convention.unknown_among(self, letters: [Letter]) -> List<Letter> {
+  letters.filter(letter => not @values.has(letter))
 }
 
 // Returns none if a letter is unknown, even in a part of a hint that doesn't count.
@@ -117,6 +118,12 @@ pub spec fn Convention.is_over(self, table_values: Values) -> Bool {
 
 pub spec fn yields_year(convention: Convention, puzzle: Puzzle) -> Bool {
   knows_every_letter(convention.values, puzzle) and exact_total(convention, puzzle) == puzzle.year
+}
+
+// The letters of the phrase and then those of the hints, whether or not they count.
+pub spec fn all_letters(puzzle: Puzzle) -> [Letter] {
+  puzzle.phrase
+    + puzzle.hints.flat_map(hint => if hint.amount is :letters(letters) { letters } else { [] })
 }
 
 spec fn knows_every_letter(values: Values, puzzle: Puzzle) -> Bool {

@@ -1,7 +1,7 @@
 // Proves that a character which the editor has said nothing about can't pass for zero.
 part of chronograms
 
-import ./counting { Convention, matching }
+import ./counting { Convention, all_letters, matching }
 import ./encodings { Letter }
 import ./verse { is_vowel_mark, without_vowel_marks }
 
@@ -28,7 +28,7 @@ pub proof fn an_unknown_character_is_found(
     is_in_a_letter(rules, verse, letters, char)
   }
 
-  prove any letter in puzzle.all_letters() { letter.has(char) }
+  prove any letter in all_letters(puzzle) { letter.has(char) }
 }
 
 proof fn is_in_a_letter(rules: Rules, verse: Verse, letters: [Letter], char: Char) {
