@@ -21,10 +21,15 @@ pub fn Alphabet.letters(self, text: [Char]) -> List<WrittenLetter> {
 fn Alphabet.drop_ignored(self, letters: [WrittenLetter]) -> List<WrittenLetter> {
   claim result.map(written => written.letter) == @counted(letters.map(written => written.letter))
 
-  letters.filter_map(written => WrittenLetter {
-    ..written,
-    letter: try @without_ignored(written.letter),
-  })
+  var counted = List<WrittenLetter>()
+  for at, written in letters {
+    invariant counted.map(kept => kept.letter) == @counted(letters[..at].map(done => done.letter))
+
+    letter = @without_ignored(written.letter) else continue
+    counted.push(WrittenLetter { ..written, letter })
+  }
+
+  counted
 }
 
 // A text with no letters, such as a ditto mark, stands for something that wasn't recorded.
@@ -37,6 +42,9 @@ pub fn Alphabet.lacks_letters(self, verse: Verse) -> Bool {
 // Returns the letter without its ignored marks, or none if nothing of it counts. An ignored
 // character that bears any other mark is kept, so that the mark is reported and not lost.
 pub fn Alphabet.without_ignored(self, letter: Letter) -> Letter? {
+  claim (result is not none) == @has_unignored_part(letter)
+  claim if result is some(counted) { counted == @counted_part(letter) }
+
   kept = letter.filter(char => not (is_mark(char) and @ignored.has(char)))
   if kept.all(char => @ignored.has(char)) { none } else { kept }
 }

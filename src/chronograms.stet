@@ -123,6 +123,8 @@ pub fn Chronogram.puzzle(self, rules: Rules) -> Puzzle {
 }
 
 pub fn Chronogram.written_puzzle(self, rules: Rules) -> Puzzle<WrittenLetter> {
+  claim result.year == @year
+
   Puzzle {
     phrase: rules.alphabet.letters(@phrase.stripped),
     hints: @hints.map(hint => Hint { sign: hint.sign, amount: hint.clue.amount(rules) }),

@@ -134,7 +134,12 @@ pub fn combine(rules: Rules, members: [Size]) -> Convention {
   claim is_combined(result, rules, members)
 
   var variants = Values()
-  for member in members {
+  for at, member in members {
+    invariant every letter: Letter {
+      (variants.get(letter) else rules.table_values.get(letter))
+        == joint_value(rules, members[..at], letter)
+    }
+
     for letter, value in rules.conventions[member].definition.variants { variants[letter] = value }
   }
 

@@ -52,8 +52,14 @@ pub fn Encodings.written_letters(self, text: [Char]) -> List<WrittenLetter> {
   claim result.map(written => written.letter).flat_map(letter => letter) == @plain_text(text)
 
   var letters = List<WrittenLetter>()
-  for char in text {
-    for at, part in @plain(char) {
+  for done, char in text {
+    invariant letters.map(written => written.letter) == letters_in(@plain_text(text[..done]))
+
+    plain = @plain(char)
+    for at, part in plain {
+      invariant letters.map(written => written.letter)
+        == letters_in(@plain_text(text[..done]) + plain[..at])
+
       if not is_mark(part) or letters.is_empty() {
         letters.push(WrittenLetter { letter: [], chars: [], continues_ligature: at > 0 })
       }

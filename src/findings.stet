@@ -1,5 +1,5 @@
 // Counts one chronogram the old way and under every convention and combination.
-import ./cells { Term, terms_of }
+import ./cells { Term, terms_in, terms_of }
 import ./chronograms { Chronogram, plain_puzzle }
 import ./combinations { Members, is_combined, is_tried, yields_together }
 import ./comparison { Explanation, explain, explains }
@@ -22,13 +22,15 @@ pub data Finding {
 }
 
 pub fn Finding.of(chronogram: Chronogram, rules: Rules, old_table: OldTable) -> Finding {
-  claim result.puzzle == chronogram.puzzle(rules)
+  claim chronogram.puzzle(rules) returns _ and result.puzzle == chronogram.puzzle(rules)
+  claim result.terms.map(compared => compared.term) == terms_in(chronogram.written_puzzle(rules))
 
   // The declared conventions that yield the year come first, and the rest are combinations.
   claim starts_with_those_alone(result.matches, matching(rules.conventions, result.puzzle))
 
   // The worksheet and the causes both rest on what the old site answered.
   claim last OldTable.totals returned old_values
+    and old_values.size == result.puzzle.phrase.size
     and (every at, compared in result.terms { compared.old_value == old_values.get(at) })
     and every found in result.matches {
       explains(found.explanation, rules.table_values, found.convention, result.puzzle, old_values)
@@ -55,8 +57,9 @@ pub fn Finding.of(chronogram: Chronogram, rules: Rules, old_table: OldTable) -> 
 
   claim result.is_matched_alone()
     == any convention in rules.conventions { yields_year(convention, result.puzzle) }
-  claim result.is_only_by_combination()
-    == (not result.matches.is_empty() and not result.is_matched_alone())
+
+  claim result.matches.is_empty() == not has_match(result.puzzle, rules)
+  claim result.is_only_by_combination() == needs_combination(result.puzzle, rules)
 
   claim result.combinations_tried == combinations.to_try(rules, result.puzzle).size
   claim if rules.combinable.size == 0 {
@@ -64,11 +67,7 @@ pub fn Finding.of(chronogram: Chronogram, rules: Rules, old_table: OldTable) -> 
   }
 
   // The causes leave nothing of the gap between the old site's sum and the recorded year.
-  claim every found in result.matches {
-    causes = found.explanation
-    (causes.encoding else 0) + (causes.spelling else 0) + (causes.hints else 0)
-      == chronogram.year - causes.old_sum
-  }
+  claim every found in result.matches { accounts_for(found.explanation, chronogram.year) }
 
   written = chronogram.written_puzzle(rules)
   puzzle = plain_puzzle(written)
@@ -85,6 +84,9 @@ pub fn Finding.of(chronogram: Chronogram, rules: Rules, old_table: OldTable) -> 
     is_combination: true,
     explanation: explain(rules.table_values, convention, puzzle, old_values),
   })
+
+  prove every found in alone { accounts_for(found.explanation, puzzle.year) }
+  prove every found in combined { accounts_for(found.explanation, puzzle.year) }
 
   terms = beside_old_values(terms_of(written), old_values)
   Finding { puzzle, terms, matches: alone + combined, combinations_tried: tried.size }
@@ -106,10 +108,17 @@ fn beside_old_values(
 pub fn Finding.is_matched_alone(self) -> Bool { @matches.any(found => not found.is_combination) }
 
 pub fn Finding.is_only_by_combination(self) -> Bool {
+  claim result == (not @matches.is_empty() and not @is_matched_alone())
+
   not @matches.is_empty() and @matches.all(found => found.is_combination)
 }
 
 // ## What the claims mean
+
+spec fn accounts_for(causes: Explanation, year: Int) -> Bool {
+  (causes.encoding else 0) + (causes.spelling else 0) + (causes.hints else 0)
+    == year - causes.old_sum
+}
 
 spec fn starts_with_those_alone(matches: [Match], alone: [Convention]) -> Bool {
   alone.size <= matches.size and every at, found in matches {
@@ -119,4 +128,20 @@ spec fn starts_with_those_alone(matches: [Match], alone: [Convention]) -> Bool {
       found.is_combination
     }
   }
+}
+
+pub spec fn has_match(puzzle: Puzzle, rules: Rules) -> Bool {
+  opaque
+
+  (any convention in rules.conventions { yields_year(convention, puzzle) })
+    or any members: Members {
+      is_tried(rules, members, puzzle) and yields_together(rules, members, puzzle)
+    }
+}
+
+pub spec fn needs_combination(puzzle: Puzzle, rules: Rules) -> Bool {
+  opaque
+
+  has_match(puzzle, rules)
+    and not any convention in rules.conventions { yields_year(convention, puzzle) }
 }

@@ -6,11 +6,9 @@ import glue
 import io
 import system
 import ./chronograms { Chronogram, has_letters_throughout }
-import ./combinations { Members, is_tried, yields_together }
-import ./counting { Puzzle, yields_year }
 import ./declarations { Declarations }
 import ./display { printable }
-import ./findings { Finding }
+import ./findings { Finding, has_match, needs_combination }
 import ./mistake { Mistake }
 import ./old_site { OldTable }
 import ./report
@@ -85,10 +83,14 @@ fn print_reports(rules: Rules, old_table: OldTable, records: [Chronogram], is_br
 
   var matched = 0, only_by_combination = 0
   for at, chronogram in records {
+    invariant every done in records[..at] { done.puzzle(rules) returns _ }
+
     // The count falls behind for good at the first chronogram that has no match.
     invariant matched <= at
       and (matched == at) == every done in records[..at] { has_match(done.puzzle(rules), rules) }
     invariant matched == records[..at].count(done => has_match(done.puzzle(rules), rules))
+    invariant only_by_combination
+      == records[..at].count(done => needs_combination(done.puzzle(rules), rules))
     invariant Console.print.calls.size == at
 
     finding = Finding.of(chronogram, rules, old_table)
@@ -153,18 +155,4 @@ fn main() -> u8 {
   }
 
   if all_matched { 0 } else { 1 }
-}
-
-// ## What the claims mean
-
-spec fn has_match(puzzle: Puzzle, rules: Rules) -> Bool {
-  (any convention in rules.conventions { yields_year(convention, puzzle) })
-    or any members: Members {
-      is_tried(rules, members, puzzle) and yields_together(rules, members, puzzle)
-    }
-}
-
-spec fn needs_combination(puzzle: Puzzle, rules: Rules) -> Bool {
-  has_match(puzzle, rules)
-    and not any convention in rules.conventions { yields_year(convention, puzzle) }
 }
