@@ -22,9 +22,7 @@ fn Alphabet.drop_ignored(self, letters: [WrittenLetter]) -> List<WrittenLetter> 
   claim result.map(written => written.letter) == @counted(letters.map(written => written.letter))
 
   var counted = List<WrittenLetter>()
-  for at, written in letters {
-    invariant counted.map(kept => kept.letter) == @counted(letters[..at].map(done => done.letter))
-
+  for written in letters {
     letter = @without_ignored(written.letter) else continue
     counted.push(WrittenLetter { ..written, letter })
   }

@@ -22,6 +22,7 @@ pub data Finding {
 }
 
 pub fn Finding.of(chronogram: Chronogram, rules: Rules, old_table: OldTable) -> Finding {
+  // The code doesn't call `puzzle`, so callers' proofs have to be told that it returns.
   claim chronogram.puzzle(rules) returns _ and result.puzzle == chronogram.puzzle(rules)
   claim result.terms.map(compared => compared.term) == terms_in(chronogram.written_puzzle(rules))
 

@@ -91,7 +91,6 @@ fn print_reports(rules: Rules, old_table: OldTable, records: [Chronogram], is_br
     invariant matched == records[..at].count(done => has_match(done.puzzle(rules), rules))
     invariant only_by_combination
       == records[..at].count(done => needs_combination(done.puzzle(rules), rules))
-    invariant Console.print.calls.size == at
 
     finding = Finding.of(chronogram, rules, old_table)
     if not finding.matches.is_empty() { matched += 1 }

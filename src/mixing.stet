@@ -88,6 +88,7 @@ proof fn subsets_grow(members: [Size], without: [Members], with_last: [Members],
     prove is_subset(start, earlier)
     prove subset == start + [last]
   } else if is_subset(subset, members) {
+    // It lacks the last member, so `without` has it.
     prove is_subset(subset, earlier)
   }
 }
