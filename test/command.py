@@ -3,6 +3,7 @@
 import os
 import random
 import re
+import signal
 import subprocess
 import sys
 import time
@@ -19,15 +20,29 @@ import abjad
 TABLE = abjad.parse_table((SAMPLE / "letters.csv").read_text(encoding="utf-8"))
 
 
-def run(records, stdout=subprocess.PIPE, conventions=SAMPLE / "conventions.txt", flags=()):
-    options = ["--table", SAMPLE / "letters.csv", "--conventions", conventions, *flags]
-    command = [os.environ["PROGRAM"], *options, records]
-    return subprocess.run(command, stdout=stdout, stderr=subprocess.PIPE, encoding="utf-8")
+def command(records, conventions=SAMPLE / "conventions.txt", flags=()):
+    return [os.environ["PROGRAM"], "--table", SAMPLE / "letters.csv", "--conventions", conventions, *flags, records]
+
+
+def run(records, stdout=subprocess.PIPE, **options):
+    return subprocess.run(command(records, **options), stdout=stdout, stderr=subprocess.PIPE, encoding="utf-8")
+
+
+def write_records(rows):
+    Path("records.csv").write_text("title,phrase,year,add,subtract\n" + "".join(rows), encoding="utf-8")
+    return "records.csv"
 
 
 def run_on_rows(rows, **options):
-    Path("records.csv").write_text("title,phrase,year,add,subtract\n" + "".join(rows), encoding="utf-8")
-    return run("records.csv", **options)
+    return run(write_records(rows), **options)
+
+
+def start_long_report():
+    """Returns the command once its report has begun. The report is too long to fit in the pipe."""
+    records = write_records(["A,ب,2,,\n"] * 20_000)
+    process = subprocess.Popen(command(records), stdout=subprocess.PIPE, stderr=subprocess.PIPE, bufsize=0)
+    process.stdout.readline()
+    return process
 
 
 def run_on(phrases, year=1):
@@ -93,6 +108,23 @@ class Command(unittest.TestCase):
     def test_a_brief_report_that_is_lost_to_a_full_disk(self):
         with open("/dev/full", "w") as full:
             self.assertEqual(run_on_rows(["A,ب,2,,\n"], stdout=full, flags=["--brief"]).returncode, 3)
+
+    def test_a_report_whose_reader_goes_away(self):
+        with start_long_report() as process:
+            process.stdout.close()
+            # A shell shows this signal as the exit code 141.
+            self.assertEqual((process.stderr.read(), process.wait()), (b"", -signal.SIGPIPE))
+
+    @unittest.skipUnless(os.path.exists("/proc/thread-self/children"), "a process's children can't be listed")
+    def test_a_report_whose_python_process_dies(self):
+        with start_long_report() as process:
+            for children in Path(f"/proc/{process.pid}/task").glob("*/children"):
+                for child in children.read_text().split():
+                    os.kill(int(child), signal.SIGKILL)
+            report, message = process.communicate()
+        self.assertEqual(process.returncode, 101)
+        self.assertIn(b"src/old_site", message)
+        self.assertNotIn(b"chronograms matched", report)
 
     def test_an_archive_has_the_old_sums_and_counts_the_same_in_any_normal_form(self):
         rng = random.Random(1)
