@@ -185,11 +185,11 @@ Here too, one reading holds for a whole run.
 **The rest is only tested,** and the proofs rely on it. That covers reading the options and the three
 files, including ditto marks and where each hint starts and ends. It also covers which characters are
 marks, digits or spaces, the old site's sums, all the text that's printed, and which exit code goes with
-which outcome. Many of the tests compare the command with an independent model, or with the old
+which outcome. Some of the tests compare the command with an independent model, or with the old
 calculator.
 
-**Python's answers are checked on every call.** The command stops if the stripping did anything but take
-out the vowel marks, or if Python didn't give one old value for each letter.
+**Two things are checked on every call to Python.** The command stops unless the stripping took out the
+vowel marks and changed nothing else, and unless there's one old value for each letter.
 
 To run the proofs and the tests, use `stet prove --thorough` and `stet test --thorough --scripts`.
 `stet prove --list-claims` lists all that's proved, and NOTES.md has the finer rules.
